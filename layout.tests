@@ -1,0 +1,34 @@
+test plan {
+  0, 0                 => none
+  0, 1                 => Layout { hashed_scales: 0, columns: 0 }
+  // The scales of 256 values have 1 + 2 + 4 + ... + 256 blocks.
+  255, 511             => Layout { hashed_scales: 0, columns: 0 }
+  255, 510             => Layout { hashed_scales: 1, columns: 51 }
+  255, 37              => Layout { hashed_scales: 6, columns: 1 }
+  255, 36              => none
+  u64.max_value(), 325 => Layout { hashed_scales: 62, columns: 1 }
+}
+
+fn blocks(span: u64, scale: Int) -> i128 { i128(span) / (i128(1) << scale) + 1 }
+
+test "a layout keeps to its budget, and hashes no scale that fits an equal share" (
+  span: u64,
+  counters: u32,
+) {
+  scales = scale_count(span)
+  layout = plan(span, counters) else {
+    expect counters < rows * scales
+    return
+  }
+
+  var used = i128(layout.hashed_scales * rows * layout.columns)
+  for scale in 0..scales {
+    if scale < layout.hashed_scales {
+      expect blocks(span, scale) > Int(counters) / scales and layout.columns >= 1
+    } else {
+      used += blocks(span, scale)
+    }
+  }
+
+  expect used <= counters
+}
