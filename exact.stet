@@ -1,0 +1,59 @@
+// The scales of a ladder that are counted exactly, with one counter for each block.
+//
+// "Block" alone means a block of the finest of these scales. They're numbered from 0.
+
+// Whether an update is a removal or an insertion.
+pub type Change = Int where it == -1 or it == 1
+
+pub type ExactScales {
+  // The finest scale is first, and the last has a single counter. Each counter above the finest is
+  // the sum of the two below it, or of the one that's left at the end.
+  levels: List<List<Int>>,
+}
+
+pub ExactScales is Equal
+
+pub fn ExactScales.new(blocks: Size) -> ExactScales {
+  require blocks >= 1
+
+  var levels: List<List<Int>> = [List.filled(blocks, 0)], size = blocks
+  while size > 1 {
+    size = (size + 1) / 2
+    levels.push(List.filled(size, 0))
+  }
+
+  ExactScales { levels }
+}
+
+pub fn ExactScales.blocks(self) -> Size { @levels[0].size }
+
+pub fn ExactScales.total(self) -> Int { @levels[@levels.size - 1][0] }
+
+pub fn ExactScales.count_in(self, block: Size) -> Int {
+  require block < @blocks()
+
+  @levels[0][block]
+}
+
+pub fn ExactScales.add(edit self, block: Size, change: Change) {
+  require block < @blocks()
+
+  var at = block
+  for edit level in @levels {
+    level[at] += change
+    at /= 2
+  }
+}
+
+// The count of all the blocks before this one, which takes at most one counter from each scale.
+pub fn ExactScales.count_before(self, block: Size) -> Int {
+  require block < @blocks()
+
+  var count = 0, at = block
+  for level in @levels {
+    if at % 2 == 1 { count += level[at - 1] }
+    at /= 2
+  }
+
+  count
+}
