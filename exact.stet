@@ -9,6 +9,8 @@ pub type ExactScales {
   // The finest scale is first, and the last has a single counter. Each counter above the finest is
   // the sum of the two below it, or of the one that's left at the end.
   levels: List<List<Int>>,
+  // How many blocks have had more removals than insertions.
+  pub readonly negative_blocks: Size = 0,
 }
 
 pub ExactScales is Equal
@@ -38,6 +40,9 @@ pub fn ExactScales.count_in(self, block: Size) -> Int {
 pub fn ExactScales.add(edit self, block: Size, change: Change) {
   require block < @blocks()
 
+  before = @levels[0][block]
+  @negative_blocks += Int(before + change < 0) - Int(before < 0)
+
   var at = block
   for edit level in @levels {
     level[at] += change
@@ -56,4 +61,21 @@ pub fn ExactScales.count_before(self, block: Size) -> Int {
   }
 
   count
+}
+
+// The block that holds the value of this rank, where the least value has rank 1.
+pub fn ExactScales.block_of_rank(self, rank: Int) -> Size {
+  require 1 <= rank <= @total()
+
+  var at = 0, remaining = rank
+  for scale in reverse 0..@levels.size - 1 {
+    at *= 2
+    left = @levels[scale][at]
+    if remaining > left {
+      remaining -= left
+      at += 1
+    }
+  }
+
+  at
 }

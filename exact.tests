@@ -8,6 +8,7 @@ test "exact scales agree with a plain list of counts" (blocks: Blocks, updates: 
   }
 
   expect scales.total() == counts.sum()
+  expect scales.negative_blocks == counts.count(count => count < 0)
   for block in 0..blocks {
     expect scales.count_in(block) == counts[block]
     expect scales.count_before(block) == counts[..block].sum()

@@ -40,6 +40,30 @@ pub data Estimate {
   is_exact: Bool,
 }
 
+// From 0 to 100. It's a decimal, since a float can't hold 99.9 and so may land on the wrong rank.
+pub type Percent = Decimal(6) where 0 <= it <= 100
+
+// The value at some percentile.
+pub data Percentile {
+  value: Int,
+  // Whether only exact scales were used.
+  is_exact: Bool,
+}
+
+pub type NoPercentile =
+  | empty
+  // Some value has been removed more often than it was inserted.
+  | negative_count
+
+NoPercentile is Shown {
+  fn text(self) -> Text {
+    match self {
+      :empty => "the population is empty"
+      :negative_count => "a value has been removed more often than it was inserted"
+    }
+  }
+}
+
 pub type Population { pub readonly settings: Settings, exact: ExactScales }
 
 pub Population is Equal
@@ -90,6 +114,24 @@ pub fn Population.count_between(self, low: Int, high: Int) -> Estimate {
 
   Estimate { count: through - before, is_exact: true }
 }
+
+// The least value that at least this percent of the population is at or below. So 0 gives the least
+// value of all, 50 the lower median and 100 the greatest.
+pub fn Population.percentile(self, percent: Percent) -> Percentile fails NoPercentile {
+  if @exact.negative_blocks > 0 { fail :negative_count }
+  if @size() == 0 { fail :empty }
+
+  block = @exact.block_of_rank(nearest_rank(percent, @size()))
+  Percentile { value: @settings.value_at(u64(block)), is_exact: true }
+}
+
+// The rank of a percentile among this many values, counting from 1.
+fn nearest_rank(percent: Percent, size: Int) -> Int {
+  whole: Percent = 100
+  max(1, Int((i128(size) * percent.units + whole.units - 1) / whole.units))
+}
+
+fn Settings.value_at(self, offset: u64) -> Int { Int(i128(offset) + @lowest) }
 
 fn Settings.offset_of(self, value: Int) -> u64 {
   require value >= @lowest

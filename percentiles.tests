@@ -56,3 +56,47 @@ test "with room for every scale, every count is exact" (
   estimate = population.count_between(low, high)
   expect estimate.is_exact and estimate.count == true_count(updates, low, high)
 }
+
+test nearest_rank {
+  0, 10                => 1
+  10, 10               => 1
+  10.000001, 10        => 2
+  // As floats, 0.07 * 100 is a little over 7.
+  7, 100               => 7
+  99.9, 1000           => 999
+  100, Int.max_value() => Int.max_value()
+}
+
+type WholePercent = Int where 0 <= it <= 100
+
+// The plain version of a percentile.
+fn true_percentile(sorted: [Int], percent: WholePercent) -> Int {
+  at = sorted.size.partition_point(i => (i + 1) * 100 < percent * sorted.size)
+  sorted[at]
+}
+
+fn percent_of(whole: WholePercent) -> Percent { Percent.units(whole * 1_000_000) }
+
+test "with room for every scale, every percentile is exact" (
+  stay: [Small],
+  leave: [Small],
+  percent: WholePercent,
+) {
+  var population = population_of(small, (leave + stay).map(v => Int(v)))
+  for value in leave { population.remove(value) }
+  if stay.is_empty() {
+    expect population.percentile(percent_of(percent)) fails :empty
+    return
+  }
+
+  found = population.percentile(percent_of(percent))
+  expect found.is_exact and found.value == true_percentile(stay.map(v => Int(v)).sorted(), percent)
+}
+
+test "there's no percentile while a removal is waiting for its insertion" {
+  var population = population_of(small, [1, 2, 3])
+  population.remove(9)
+  expect population.percentile(50) fails :negative_count
+  population.insert(9)
+  expect population.percentile(50).value == 2
+}
