@@ -1,0 +1,76 @@
+// One hashed scale of a ladder: a signed sketch, in the manner of Charikar, Chen and
+// Farach-Colton's Count Sketch.
+//
+// Each row hashes a block to a counter and a sign. The two halves of a block of the next scale up
+// are a "pair", and get the same counter with opposite signs. So the sketch holds how far each
+// pair leans to the left, and since the scale above gives their sum, that's enough to count both.
+// Where values are spread evenly the halves nearly cancel, and add very little noise to the others.
+
+import ./exact { Change }
+import ./layout { rows }
+
+pub type Sketch {
+  key: u64,
+  columns: Size,
+  // The counters are stored a column at a time.
+  counters: List<Int>,
+} where columns >= 1 and counters.size == columns * rows
+
+pub Sketch is Equal
+
+pub fn Sketch.new(columns: Size, key: u64) -> Sketch {
+  require columns >= 1
+
+  Sketch { key, columns, counters: List.filled(columns * rows, 0) }
+}
+
+pub fn Sketch.add(edit self, block: u64, change: Change) {
+  hash = mix((block / 2) +% @key)
+  lean = if block % 2 == 0 { change } else { -change }
+  for row in 0..rows { @counters[@place(hash, row)] += sign(hash, row) * lean }
+}
+
+// Estimates the count of a pair's left block less that of its right one.
+pub fn Sketch.lean(self, pair: u64) -> Int { @read(mix(pair +% @key)) }
+
+fn Sketch.read(self, hash: u64) -> Int {
+  var readings = [0; rows]
+  for row in 0..rows {
+    readings[row] = sign(hash, row) * @counters[@place(hash, row)]
+  }
+
+  median(readings)
+}
+
+type Row = Int where 0 <= it < rows
+
+// Odd numbers with no pattern, which give each row its own hash.
+const row_multipliers: [u64; rows] = [
+  0xd6e8_feb8_6659_fd93,
+  0xa076_1d64_78bd_642f,
+  0xe703_7ed1_a0b4_28db,
+  0x8ebc_6af0_9c88_c6e3,
+  0x5899_65cc_7537_4cc3,
+]
+
+// The index of a row's counter for this hash.
+fn Sketch.place(self, hash: u64, row: Row) -> Int {
+  column = (hash *% row_multipliers[row]).mul_high(u64(@columns))
+  Int(column) * rows + row
+}
+
+fn sign(hash: u64, row: Row) -> Int { 1 - 2 * Int((hash >> row) & 1) }
+
+// SplitMix64's finalizer. Each bit of the input affects every bit of the result.
+fn mix(word: u64) -> u64 {
+  var bits = (word ^ (word >> 30)) *% 0xbf58_476d_1ce4_e5b9
+  bits = (bits ^ (bits >> 27)) *% 0x94d0_49bb_1331_11eb
+  bits ^ (bits >> 31)
+}
+
+// Neither the least nor the greatest of the first four can be the median, which leaves three.
+fn median(five: [Int; rows]) -> Int {
+  a = max(min(five[0], five[1]), min(five[2], five[3]))
+  b = min(max(five[0], five[1]), max(five[2], five[3]))
+  max(min(a, b), min(max(a, b), five[4]))
+}

@@ -1,0 +1,41 @@
+test "the median is the third of five in order" (five: [Int; 5]) {
+  expect median(five) == five.sorted()[2]
+}
+
+test "a pair that has the sketch to itself is read exactly" (
+  pair: u32,
+  key: u64,
+  lefts: u8,
+  rights: u8,
+) {
+  var sketch = Sketch.new(3, key)
+  for _ in 0..Int(lefts) { sketch.add(u64(pair) * 2, 1) }
+  for _ in 0..Int(rights) { sketch.add(u64(pair) * 2 + 1, 1) }
+  expect sketch.lean(u64(pair)) == Int(lefts) - Int(rights)
+}
+
+test "a few crowded blocks don't disturb the other readings" {
+  var sketch = Sketch.new(200, u64(each(0..5)))
+  for block in [u64(0), 64, 4096] {
+    for _ in 0..1000 { sketch.add(block, 1) }
+  }
+
+  expect sketch.lean(0) == 1000 and sketch.lean(32) == 1000 and sketch.lean(2048) == 1000
+  for pair in 100..2000 { expect sketch.lean(u64(pair)) == 0 }
+}
+
+test "blocks at any regular spacing are spread over each row, with both signs" {
+  shift = each(0, 7, 20, 50)
+  sketch = Sketch.new(16, 0)
+  var positive = List.filled(16 * rows, 0), negative = List.filled(16 * rows, 0)
+  for i in 0..3200 {
+    hash = mix(u64(i) << shift)
+    for row in 0..rows {
+      edit tally = if sign(hash, row) > 0 { positive } else { negative }
+      tally[sketch.place(hash, row)] += 1
+    }
+  }
+
+  // Each is 100 on average, with a standard deviation of 10.
+  expect (positive + negative).all(count => 55 <= count <= 145)
+}
