@@ -3,7 +3,8 @@
 
 pub module
 
-import ./exact { Change, ExactScales }
+import ./exact { Change }
+import ./ladder { Ladder }
 import ./layout
 
 pub data Settings {
@@ -13,6 +14,9 @@ pub data Settings {
   highest: Int = Int.max_value(),
   // The most that the counters may take. They're all allocated at the start.
   memory_bytes: Size = 1 << 20,
+  // Chooses the hash functions. If strangers choose your values, use a random seed and keep it from
+  // them, or they could pick values that spoil the estimates.
+  seed: Int = 0,
 }
 
 pub type SettingsError = lowest_above_highest | too_little_memory
@@ -64,7 +68,7 @@ NoPercentile is Shown {
   }
 }
 
-pub type Population { pub readonly settings: Settings, exact: ExactScales }
+pub type Population { pub readonly settings: Settings, ladder: Ladder }
 
 pub Population is Equal
 
@@ -74,10 +78,13 @@ pub fn Population.new(settings: Settings = Settings {}) -> Population fails Sett
   if settings.lowest > settings.highest { fail :lowest_above_highest }
 
   span = settings.offset_of(settings.highest)
-  plan = layout.plan(span, settings.memory_bytes / counter_bytes)
-  if plan?.hashed_scales != 0 { fail :too_little_memory }
-  Population { settings, exact: ExactScales.new(Int(span) + 1) }
+  plan = layout.plan(span, settings.memory_bytes / counter_bytes) else fail :too_little_memory
+  Population { settings, ladder: Ladder.new(span, plan, settings.seed) }
 }
+
+// The size of the smallest blocks that are counted exactly, which is a power of two. The blocks
+// start from the lowest value in the settings, and any range that's made of whole ones is exact.
+pub fn Population.exact_block_size(self) -> u64 { u64(1) << @ladder.hashed_scales() }
 
 // Reports that a value has entered. If this fails, nothing has changed.
 pub fn Population.insert(edit self, value: Int) fails OutOfRange { @update(value, 1) }
@@ -89,11 +96,11 @@ pub fn Population.remove(edit self, value: Int) fails OutOfRange { @update(value
 fn Population.update(edit self, value: Int, change: Change) fails OutOfRange {
   if not (@settings.lowest <= value <= @settings.highest) { fail OutOfRange { value } }
 
-  @exact.add(Int(@settings.offset_of(value)), change)
+  @ladder.add(@settings.offset_of(value), change)
 }
 
 // The number of insertions less the number of removals. It's always exact.
-pub fn Population.size(self) -> Int { @exact.total() }
+pub fn Population.size(self) -> Int { @ladder.exact.total() }
 
 // How many values are less than or equal to this one.
 pub fn Population.rank(self, value: Int) -> Estimate { @count_between(Int.min_value(), value) }
@@ -101,28 +108,26 @@ pub fn Population.rank(self, value: Int) -> Estimate { @count_between(Int.min_va
 // How many values are from low to high, including both. The range may be empty, and may reach
 // outside the one in the settings.
 pub fn Population.count_between(self, low: Int, high: Int) -> Estimate {
-  first = max(low, @settings.lowest)
-  last = min(high, @settings.highest)
-  if first > last { return Estimate { count: 0, is_exact: true } }
-
-  before = @exact.count_before(Int(@settings.offset_of(first)))
-  through = if last == @settings.highest {
-    @size()
-  } else {
-    @exact.count_before(Int(@settings.offset_of(last + 1)))
+  if low > high or low > @settings.highest or high < @settings.lowest {
+    return Estimate { count: 0, is_exact: true }
   }
 
-  Estimate { count: through - before, is_exact: true }
+  first = @settings.offset_of(max(low, @settings.lowest))
+  last = @settings.offset_of(min(high, @settings.highest))
+  Estimate {
+    count: @ladder.count_between(first, last),
+    is_exact: @ladder.is_exact_between(first, last),
+  }
 }
 
 // The least value that at least this percent of the population is at or below. So 0 gives the least
 // value of all, 50 the lower median and 100 the greatest.
 pub fn Population.percentile(self, percent: Percent) -> Percentile fails NoPercentile {
-  if @exact.negative_blocks > 0 { fail :negative_count }
+  if @ladder.exact.negative_blocks > 0 { fail :negative_count }
   if @size() == 0 { fail :empty }
 
-  block = @exact.block_of_rank(nearest_rank(percent, @size()))
-  Percentile { value: @settings.value_at(u64(block)), is_exact: true }
+  offset = @ladder.offset_of_rank(nearest_rank(percent, @size()))
+  Percentile { value: @settings.value_at(offset), is_exact: @ladder.hashed_scales() == 0 }
 }
 
 // The rank of a percentile among this many values, counting from 1.

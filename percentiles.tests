@@ -1,3 +1,5 @@
+import random
+
 type Small = Int where -40 <= it <= 60
 
 const small = Settings { lowest: -40, highest: 60 }
@@ -99,4 +101,80 @@ test "there's no percentile while a removal is waiting for its insertion" {
   expect population.percentile(50) fails :negative_count
   population.insert(9)
   expect population.percentile(50).value == 2
+}
+
+// With the small range, these budgets go from five hashed scales to none.
+type Budget = Int where 320 <= it <= 1700
+
+fn updated(memory_bytes: Budget, seed: Int, updates: [(Small, Bool)]) -> Population {
+  var population = Population.new(Settings { ..small, memory_bytes, seed })
+  for (value, is_insert) in updates { apply(edit population, value, is_insert) }
+  population
+}
+
+test "inserting and then removing a value leaves no trace" (
+  budget: Budget,
+  seed: Int,
+  updates: [(Small, Bool)],
+  value: Small,
+) {
+  before = updated(budget, seed, updates)
+  expect updated(budget, seed, [(value, true)] + updates) != before
+  expect updated(budget, seed, [(value, true)] + updates + [(value, false)]) == before
+}
+
+test "the order of updates doesn't matter" (budget: Budget, seed: Int, updates: [(Small, Bool)]) {
+  var shuffled = copy updates, rng = random.new(seed)
+  rng.shuffle(edit shuffled)
+  expect updated(budget, seed, shuffled) == updated(budget, seed, updates)
+}
+
+test "a range is exact just when it's made of whole exact blocks" (
+  budget: Budget,
+  updates: [(Small, Bool)],
+  low: Small,
+) {
+  population = updated(budget, 0, updates)
+  step = Int(population.exact_block_size())
+  for high in low..=60 {
+    estimate = population.count_between(low, high)
+    expect estimate.is_exact == ((low + 40) % step == 0 and (high == 60 or (high + 41) % step == 0))
+    if estimate.is_exact { expect estimate.count == true_count(updates, low, high) }
+  }
+}
+
+test "the counts of neighboring ranges add up" (
+  budget: Budget,
+  updates: [(Small, Bool)],
+  ends: [Small; 3],
+) {
+  population = updated(budget, 0, updates)
+  [a, b, c] = ends.sorted() else panic("there are three")
+  parts = population.count_between(a, b).count + population.count_between(b + 1, c).count
+  expect parts == population.count_between(a, c).count
+}
+
+test "a higher percentile is never a lower value, or outside the range" (
+  budget: Budget,
+  value: Small,
+  others: [Small],
+) {
+  population = updated(budget, 0, ([value] + others).map(v => (v, true)))
+  values = List.filled_by(101, percent => population.percentile(percent_of(percent)).value)
+  expect values.is_sorted() and values[0] >= -40 and values[100] <= 60
+}
+
+test "a few values from anywhere among the Ints are found through the hashed scales" {
+  values = [Int.min_value(), -5_000_000_000, -1, 0, 0, 1, 77, 1 << 40, Int.max_value() - 1]
+  var population = population_of(Settings {}, values + [Int.max_value(), 12])
+  population.remove(12)
+  expect population.exact_block_size() == 1 << 53
+  expect values.map(v => population.rank(v).count) == [1, 2, 3, 5, 5, 6, 7, 8, 9]
+  expect not population.rank(77).is_exact and population.rank(-1).is_exact
+  for i, value in values {
+    expect population.percentile(percent_of(10 * i + 10)).value == value
+  }
+
+  expect population.percentile(100).value == Int.max_value()
+  expect not population.percentile(50).is_exact
 }

@@ -1,0 +1,106 @@
+// Counts offsets from 0 to a span at every scale: exactly at the coarse ones, and by a sketch at
+// each of the fine ones.
+//
+// A question is answered from the top down. The exact scales narrow it to one of their blocks, and
+// then each sketch in turn splits the count of the current block between its two halves.
+
+import random
+import ./exact { Change, ExactScales }
+import ./layout { Layout }
+import ./sketch { Sketch }
+
+pub type Ladder {
+  span: u64,
+  pub readonly exact: ExactScales,
+  // The sketch at index k is for scale k, and the exact scales carry on from the last of them.
+  sketches: List<Sketch>,
+} where sketches.size <= 63
+
+pub Ladder is Equal
+
+pub fn Ladder.new(span: u64, layout: Layout, seed: Int) -> Ladder {
+  var keys = random.new(seed), sketches = List<Sketch>()
+  for _ in 0..layout.hashed_scales { sketches.push(Sketch.new(layout.columns, keys.next())) }
+  Ladder { span, exact: ExactScales.new(Int(span >> layout.hashed_scales) + 1), sketches }
+}
+
+pub fn Ladder.hashed_scales(self) -> Int { @sketches.size }
+
+pub fn Ladder.add(edit self, offset: u64, change: Change) {
+  require offset <= @span
+
+  @exact.add(@block_of(offset), change)
+  var block = offset
+  for edit sketch in @sketches {
+    sketch.add(block, change)
+    block /= 2
+  }
+}
+
+// Whether the exact scales are enough to count the offsets from first to last.
+pub fn Ladder.is_exact_between(self, first: u64, last: u64) -> Bool {
+  require first <= last <= @span
+
+  @starts_block(first) and (last == @span or @starts_block(last + 1))
+}
+
+pub fn Ladder.count_between(self, first: u64, last: u64) -> Int {
+  require first <= last <= @span
+
+  through = if last == @span { @exact.total() } else { @count_below(last + 1) }
+  through - @count_below(first)
+}
+
+// The offset of the value of this rank, where the least value has rank 1.
+pub fn Ladder.offset_of_rank(self, rank: Int) -> u64 {
+  require 1 <= rank <= @exact.total()
+
+  block = @exact.block_of_rank(rank)
+  var offset = u64(block) << @sketches.size, count = @exact.count_in(block)
+  var remaining = rank - @exact.count_before(block)
+  for scale in reverse 0..@sketches.size {
+    middle = offset | (u64(1) << scale)
+    if middle > @span { continue }
+
+    left = left_half(count, @sketches[scale].lean(pair_of(offset, scale)))
+    if remaining <= left {
+      count = left
+    } else {
+      offset = middle
+      count -= left
+      remaining -= left
+    }
+  }
+
+  offset
+}
+
+fn Ladder.count_below(self, offset: u64) -> Int {
+  block = @block_of(offset)
+  var below = @exact.count_before(block), count = @exact.count_in(block)
+
+  // Once the offset is the start of the current block, the finer scales have nothing to add.
+  for scale in reverse min(offset.trailing_zeros(), @sketches.size)..@sketches.size {
+    if ((offset >> scale) | 1) << scale > @span { continue }
+
+    left = left_half(count, @sketches[scale].lean(pair_of(offset, scale)))
+    if (offset >> scale) & 1 == 0 {
+      count = left
+    } else {
+      below += left
+      count -= left
+    }
+  }
+
+  below
+}
+
+// The block of the finest exact scale that holds this offset.
+fn Ladder.block_of(self, offset: u64) -> Size { Int(offset >> @sketches.size) }
+
+fn Ladder.starts_block(self, offset: u64) -> Bool { offset.trailing_zeros() >= @sketches.size }
+
+fn pair_of(offset: u64, scale: Int) -> u64 { offset >> (scale + 1) }
+
+// The count of a pair's left block, from the sum of the two and their difference.
+fn left_half(count: Int, lean: Int) -> Int { (count + lean) >> 1 }
