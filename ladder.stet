@@ -3,11 +3,19 @@
 //
 // A question is answered from the top down. The exact scales narrow it to one of their blocks, and
 // then each sketch in turn splits the count of the current block between its two halves.
+//
+// A margin is measured rather than taken from a formula. The error of an answer is just what the
+// same steps would give if they started from a count of 0, and read only the sketches' noise. So
+// those steps are repeated on decoys, which have noise of the same kind, and the worst result is
+// the margin.
 
 import random
 import ./exact { Change, ExactScales }
 import ./layout { Layout }
 import ./sketch { Sketch }
+
+// The real error is one more sample like these, so it's the largest only 1 time in 100.
+const decoys = 99
 
 pub type Ladder {
   span: u64,
@@ -51,6 +59,21 @@ pub fn Ladder.count_between(self, first: u64, last: u64) -> Int {
   through - @count_below(first)
 }
 
+// How far `count_between` may be from the truth.
+pub fn Ladder.margin_between(self, first: u64, last: u64) -> Int {
+  require first <= last <= @span
+
+  if @is_exact_between(first, last) { return 0 }
+
+  var margin = 0
+  for decoy in 0..decoys {
+    through = if last == @span { 0 } else { @noise_below(last + 1, decoy) }
+    margin = max(margin, (through - @noise_below(first, decoy)).abs())
+  }
+
+  margin
+}
+
 // The offset of the value of this rank, where the least value has rank 1.
 pub fn Ladder.offset_of_rank(self, rank: Int) -> u64 {
   require 1 <= rank <= @exact.total()
@@ -77,13 +100,24 @@ pub fn Ladder.offset_of_rank(self, rank: Int) -> u64 {
 
 fn Ladder.count_below(self, offset: u64) -> Int {
   block = @block_of(offset)
-  var below = @exact.count_before(block), count = @exact.count_in(block)
+  @exact.count_before(block)
+    + @part_below(offset, @exact.count_in(block), (sketch, pair) => sketch.lean(pair))
+}
+
+fn Ladder.noise_below(self, offset: u64, decoy: Size) -> Int {
+  @part_below(offset, 0, (sketch, pair) => sketch.noise(pair, decoy))
+}
+
+// How much of the count of the exact block that holds this offset lies below it.
+fn Ladder.part_below(self, offset: u64, whole: Int, lean: fn(Sketch, u64) -> Int) -> Int {
+  var below = 0, count = whole
 
   // Once the offset is the start of the current block, the finer scales have nothing to add.
   for scale in reverse min(offset.trailing_zeros(), @sketches.size)..@sketches.size {
+    // A right half that's past the end is known to be empty.
     if ((offset >> scale) | 1) << scale > @span { continue }
 
-    left = left_half(count, @sketches[scale].lean(pair_of(offset, scale)))
+    left = left_half(count, lean(@sketches[scale], pair_of(offset, scale)))
     if (offset >> scale) & 1 == 0 {
       count = left
     } else {

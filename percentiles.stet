@@ -40,8 +40,16 @@ OutOfRange is Shown {
 // A count of values.
 pub data Estimate {
   count: Int,
-  // Whether only exact scales were used.
+  // About 99 times in 100 or more, the true count is no further away than this.
+  margin: Int,
+  // Whether only exact scales were used. A margin of 0 alone doesn't make a count certain.
   is_exact: Bool,
+}
+
+pub Estimate is Shown {
+  fn text(self) -> Text {
+    if @is_exact { "exactly {@count}" } else { "{@count} ± {@margin}" }
+  }
 }
 
 // From 0 to 100. It's a decimal, since a float can't hold 99.9 and so may land on the wrong rank.
@@ -109,13 +117,14 @@ pub fn Population.rank(self, value: Int) -> Estimate { @count_between(Int.min_va
 // outside the one in the settings.
 pub fn Population.count_between(self, low: Int, high: Int) -> Estimate {
   if low > high or low > @settings.highest or high < @settings.lowest {
-    return Estimate { count: 0, is_exact: true }
+    return Estimate { count: 0, margin: 0, is_exact: true }
   }
 
   first = @settings.offset_of(max(low, @settings.lowest))
   last = @settings.offset_of(min(high, @settings.highest))
   Estimate {
     count: @ladder.count_between(first, last),
+    margin: @ladder.margin_between(first, last),
     is_exact: @ladder.is_exact_between(first, last),
   }
 }

@@ -139,7 +139,9 @@ test "a range is exact just when it's made of whole exact blocks" (
   for high in low..=60 {
     estimate = population.count_between(low, high)
     expect estimate.is_exact == ((low + 40) % step == 0 and (high == 60 or (high + 41) % step == 0))
-    if estimate.is_exact { expect estimate.count == true_count(updates, low, high) }
+    if estimate.is_exact {
+      expect estimate.count == true_count(updates, low, high) and estimate.margin == 0
+    }
   }
 }
 
@@ -177,4 +179,9 @@ test "a few values from anywhere among the Ints are found through the hashed sca
 
   expect population.percentile(100).value == Int.max_value()
   expect not population.percentile(50).is_exact
+}
+
+test "an estimate says how sure it is" {
+  expect "{Estimate { count: 7, margin: 0, is_exact: true }}" == "exactly 7"
+  expect "{Estimate { count: 7, margin: 0, is_exact: false }}" == "7 ± 0"
 }

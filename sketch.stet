@@ -33,6 +33,12 @@ pub fn Sketch.add(edit self, block: u64, change: Change) {
 // Estimates the count of a pair's left block less that of its right one.
 pub fn Sketch.lean(self, pair: u64) -> Int { @read(mix(pair +% @key)) }
 
+// A sample of the error in `lean`: what the sketch says of a pair that doesn't exist, whose true
+// answer is 0. Each decoy gives another sample.
+pub fn Sketch.noise(self, pair: u64, decoy: Size) -> Int {
+  @read(mix(mix(pair +% @key) +% u64(decoy)))
+}
+
 fn Sketch.read(self, hash: u64) -> Int {
   var readings = [0; rows]
   for row in 0..rows {

@@ -1,0 +1,72 @@
+// Compares estimates with a sorted list of the values, on populations of several shapes. The seeds
+// are fixed, since an honest margin is sometimes missed.
+import percentiles { Population, Settings }
+import random
+
+const highest = 999_999_999
+const size = 4000
+const seeds = 20
+
+type Shape =
+  // Spread over the whole range.
+  | even
+  // Mostly small, with a long tail, as file sizes are.
+  | long_tail
+  // Every value is within a narrow band, as prices are.
+  | band
+  // A few values make up half of the population.
+  | spikes
+  // Some hundreds of values make up all of it, at a regular spacing.
+  | comb
+
+fn draw(shape: Shape, edit rng: random.Rng) -> Int {
+  match shape {
+    :even => rng.between(0, highest)
+    :long_tail => (9.0 + 2.5 * rng.normal()).exp().to_int_clamped(0, highest)
+    :band => 123_456_789 + rng.below(3000)
+    :spikes => if rng.chance(0.5) { 1000 * 3.pow(rng.below(8)) } else { rng.below(3_000_000) }
+    :comb => 4096 * rng.below(300)
+  }
+}
+
+data Trial { population: Population, sorted: List<Int> }
+
+// As many values leave as stay.
+fn trial(shape: Shape, seed: Int) -> Trial {
+  var population = Population.new(Settings { lowest: 0, highest, memory_bytes: 64 << 10, seed })
+  var rng = random.new(seed + 1000), values = List<Int>()
+  for _ in 0..2 * size { values.push(draw(shape, edit rng)) }
+  for value in values { population.insert(value) }
+  for value in values.split_off(size) { population.remove(value) }
+  Trial { population, sorted: values.sorted() }
+}
+
+test "a count is close, and within its margin 99 times in 100" {
+  set_time_limit(120s)
+  shape = each(Shape.all)
+  var questions = 0, misses = 0, errors = 0, over_half = 0
+  for seed in 0..seeds {
+    Trial { population, sorted } = trial(shape, seed)
+    var rng = random.new(seed)
+    for i in 0..50 {
+      ends = [draw(shape, edit rng), draw(shape, edit rng)].sorted()
+      low = if i % 2 == 0 { 0 } else { ends[0] }
+      truth = sorted.partition_point(v => v <= ends[1]) - sorted.partition_point(v => v < low)
+      estimate = population.count_between(low, ends[1])
+      error = (estimate.count - truth).abs()
+      questions += 1
+      misses += Int(error > estimate.margin)
+      errors += error
+      over_half += Int(2 * error > estimate.margin)
+    }
+  }
+
+  // Of 1,000 questions 10 may be expected to miss, and twice that would be three deviations out.
+  expect misses <= questions / 50
+
+  // The margins aren't needlessly wide, since half of each wouldn't do.
+  expect over_half > questions / 100
+
+  // The mean error is under 0.5% of the population.
+  expect errors < questions * size / 200
+}
