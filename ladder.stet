@@ -74,13 +74,30 @@ pub fn Ladder.margin_between(self, first: u64, last: u64) -> Int {
   margin
 }
 
-// The offset of the value of this rank, where the least value has rank 1.
-pub fn Ladder.offset_of_rank(self, rank: Int) -> u64 {
+// An estimated offset, and the least and greatest that the true one is likely to be.
+pub data Bracket { low: u64, estimate: u64, high: u64 }
+
+// Finds the value of this rank, where the least value has rank 1. The bracket never reaches outside
+// the exact block that holds it.
+pub fn Ladder.find_rank(self, rank: Int) -> Bracket {
   require 1 <= rank <= @exact.total()
 
   block = @exact.block_of_rank(rank)
-  var offset = u64(block) << @sketches.size, count = @exact.count_in(block)
-  var remaining = rank - @exact.count_before(block)
+  rank_in_block = rank - @exact.count_before(block)
+
+  // If no count on the way to the true value is out by more than the margin, a search for a rank
+  // that much lower can't turn to the right of it, nor one for a rank that much higher to the left.
+  margin = @search_margin()
+  Bracket {
+    low: @search(block, rank_in_block - margin),
+    estimate: @search(block, rank_in_block),
+    high: @search(block, rank_in_block + margin),
+  }
+}
+
+// Finds a rank within an exact block by halving it. A rank that's too low or high goes to one end.
+fn Ladder.search(self, block: Size, rank: Int) -> u64 {
+  var offset = u64(block) << @sketches.size, count = @exact.count_in(block), remaining = rank
   for scale in reverse 0..@sketches.size {
     middle = offset | (u64(1) << scale)
     if middle > @span { continue }
@@ -96,6 +113,27 @@ pub fn Ladder.offset_of_rank(self, rank: Int) -> u64 {
   }
 
   offset
+}
+
+// How far out the worst count in a search may be. The way to the true value isn't known, so this
+// turns left and right alternately, which is the way on which errors build up the most.
+fn Ladder.search_margin(self) -> Int {
+  var margin = 0
+  for decoy in 0..decoys {
+    var below = 0, count = 0
+    for scale, sketch in reverse @sketches {
+      left = left_half(count, sketch.noise(0, decoy))
+      margin = max(margin, (below + left).abs())
+      if scale % 2 == 0 {
+        count = left
+      } else {
+        below += left
+        count -= left
+      }
+    }
+  }
+
+  margin
 }
 
 fn Ladder.count_below(self, offset: u64) -> Int {

@@ -58,8 +58,17 @@ pub type Percent = Decimal(6) where 0 <= it <= 100
 // The value at some percentile.
 pub data Percentile {
   value: Int,
-  // Whether only exact scales were used.
+  // About 99 times in 100 or more, the true value is from low to high.
+  low: Int,
+  high: Int,
+  // Whether only exact scales were used, which takes every scale to be exact.
   is_exact: Bool,
+}
+
+pub Percentile is Shown {
+  fn text(self) -> Text {
+    if @is_exact { "exactly {@value}" } else { "about {@value} ({@low} to {@high})" }
+  }
 }
 
 pub type NoPercentile =
@@ -135,8 +144,13 @@ pub fn Population.percentile(self, percent: Percent) -> Percentile fails NoPerce
   if @ladder.exact.negative_blocks > 0 { fail :negative_count }
   if @size() == 0 { fail :empty }
 
-  offset = @ladder.offset_of_rank(nearest_rank(percent, @size()))
-  Percentile { value: @settings.value_at(offset), is_exact: @ladder.hashed_scales() == 0 }
+  found = @ladder.find_rank(nearest_rank(percent, @size()))
+  Percentile {
+    value: @settings.value_at(found.estimate),
+    low: @settings.value_at(found.low),
+    high: @settings.value_at(found.high),
+    is_exact: @ladder.hashed_scales() == 0,
+  }
 }
 
 // The rank of a percentile among this many values, counting from 1.

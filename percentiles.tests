@@ -92,7 +92,8 @@ test "with room for every scale, every percentile is exact" (
   }
 
   found = population.percentile(percent_of(percent))
-  expect found.is_exact and found.value == true_percentile(stay.map(v => Int(v)).sorted(), percent)
+  value = true_percentile(stay.map(v => Int(v)).sorted(), percent)
+  expect found == Percentile { value, low: value, high: value, is_exact: true }
 }
 
 test "there's no percentile while a removal is waiting for its insertion" {
@@ -184,4 +185,21 @@ test "a few values from anywhere among the Ints are found through the hashed sca
 test "an estimate says how sure it is" {
   expect "{Estimate { count: 7, margin: 0, is_exact: true }}" == "exactly 7"
   expect "{Estimate { count: 7, margin: 0, is_exact: false }}" == "7 ± 0"
+  expect "{Percentile { value: 7, low: 7, high: 7, is_exact: true }}" == "exactly 7"
+  expect "{Percentile { value: 7, low: 5, high: 8, is_exact: false }}" == "about 7 (5 to 8)"
+}
+
+test "a percentile and its bounds are in the same exact block as the true value" (
+  budget: Budget,
+  value: Small,
+  others: [Small],
+  percent: WholePercent,
+) {
+  values = [value] + others
+  population = updated(budget, 0, values.map(v => (v, true)))
+  step = Int(population.exact_block_size())
+  found = population.percentile(percent_of(percent))
+  block = (true_percentile(values.map(v => Int(v)).sorted(), percent) + 40) / step
+  expect found.low <= found.value <= found.high
+  expect (found.low + 40) / step == block and (found.high + 40) / step == block
 }

@@ -1,6 +1,6 @@
 // Compares estimates with a sorted list of the values, on populations of several shapes. The seeds
 // are fixed, since an honest margin is sometimes missed.
-import percentiles { Population, Settings }
+import percentiles { Percent, Population, Settings }
 import random
 
 const highest = 999_999_999
@@ -69,4 +69,34 @@ test "a count is close, and within its margin 99 times in 100" {
 
   // The mean error is under 0.5% of the population.
   expect errors < questions * size / 200
+}
+
+// How many values lie strictly between these two.
+fn values_between(sorted: [Int], a: Int, b: Int) -> Int {
+  if a == b { return 0 }
+  sorted.partition_point(v => v < max(a, b)) - sorted.partition_point(v => v <= min(a, b))
+}
+
+test "a percentile is close, and within its bounds 99 times in 100" {
+  set_time_limit(120s)
+  shape = each(Shape.all)
+  var questions = 0, misses = 0, errors = 0, widths = 0
+  for seed in 0..seeds {
+    Trial { population, sorted } = trial(shape, seed)
+    for percent in 0..=100 by 2 {
+      truth = sorted[max(size * percent / 100, 1) - 1]
+      found = population.percentile(Percent.units(percent * 1_000_000))
+      questions += 1
+      misses += Int(truth < found.low or truth > found.high)
+      errors += values_between(sorted, found.value, truth)
+      widths += values_between(sorted, found.low, found.high)
+    }
+  }
+
+  expect misses <= questions / 50
+
+  // On average, under 0.5% of the population lies between the estimate and the truth, and under 5%
+  // between the bounds.
+  expect errors < questions * size / 200
+  expect widths < questions * size / 20
 }
