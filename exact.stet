@@ -2,8 +2,7 @@
 //
 // "Block" alone means a block of the finest of these scales. They're numbered from 0.
 
-// Whether an update is a removal or an insertion.
-pub type Change = Int where it == -1 or it == 1
+import ./counters { Change, difference }
 
 pub type ExactScales {
   // The finest scale is first, and the last has a single counter. Each counter above the finest is
@@ -48,6 +47,16 @@ pub fn ExactScales.add(edit self, block: Size, change: Change) {
     level[at] += change
     at /= 2
   }
+}
+
+// Returns none if a counter would be too large.
+pub fn ExactScales.minus(self, earlier: ExactScales) -> ExactScales? {
+  require @blocks() == earlier.blocks()
+
+  var levels = List<List<Int>>()
+  for scale, level in @levels { levels.push(try difference(level, earlier.levels[scale])) }
+  negative_blocks = levels[0].count(count => count < 0)
+  ExactScales { levels, negative_blocks }
 }
 
 // The count of all the blocks before this one, which takes at most one counter from each scale.

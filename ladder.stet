@@ -10,7 +10,8 @@
 // the margin.
 
 import random
-import ./exact { Change, ExactScales }
+import ./counters { Change }
+import ./exact { ExactScales }
 import ./layout { Layout }
 import ./sketch { Sketch }
 
@@ -43,6 +44,13 @@ pub fn Ladder.add(edit self, offset: u64, change: Change) {
     sketch.add(block, change)
     block /= 2
   }
+}
+
+// Both ladders have to have been made alike. Returns none if a counter would be too large.
+pub fn Ladder.minus(self, earlier: Ladder) -> Ladder? {
+  var sketches = List<Sketch>()
+  for scale, sketch in @sketches { sketches.push(try sketch.minus(earlier.sketches[scale])) }
+  Ladder { span: @span, exact: try @exact.minus(earlier.exact), sketches }
 }
 
 // Whether the exact scales are enough to count the offsets from first to last.

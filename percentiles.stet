@@ -3,7 +3,7 @@
 
 pub module
 
-import ./exact { Change }
+import ./counters { Change }
 import ./ladder { Ladder }
 import ./layout
 
@@ -85,6 +85,21 @@ NoPercentile is Shown {
   }
 }
 
+pub type SubtractionError =
+  | different_settings
+  // A counter would be more than 2^54 from 0.
+  | too_large
+
+SubtractionError is Shown {
+  fn text(self) -> Text {
+    match self {
+      :different_settings => "only populations with the same settings can be subtracted"
+      :too_large => "the difference has a count that's too large"
+    }
+  }
+}
+
+// A copy of a Population is a snapshot of it.
 pub type Population { pub readonly settings: Settings, ladder: Ladder }
 
 pub Population is Equal
@@ -116,6 +131,15 @@ fn Population.update(edit self, value: Int, change: Change) fails OutOfRange {
   @ladder.add(@settings.offset_of(value), change)
 }
 
+// The population that holds just the updates made since an earlier snapshot. Its counts are net
+// changes, and so may be negative. Any two populations with the same settings can be subtracted.
+pub fn Population.minus(self, earlier: Population) -> Population fails SubtractionError {
+  if @settings != earlier.settings { fail :different_settings }
+
+  ladder = @ladder.minus(earlier.ladder) else fail :too_large
+  Population { settings: @settings, ladder }
+}
+
 // The number of insertions less the number of removals. It's always exact.
 pub fn Population.size(self) -> Int { @ladder.exact.total() }
 
@@ -140,6 +164,9 @@ pub fn Population.count_between(self, low: Int, high: Int) -> Estimate {
 
 // The least value that at least this percent of the population is at or below. So 0 gives the least
 // value of all, 50 the lower median and 100 the greatest.
+//
+// Careful: this only has a meaning if no value's count is negative. It fails if the exact scales
+// show one, but can't see one that's outweighed by others in the same exact block.
 pub fn Population.percentile(self, percent: Percent) -> Percentile fails NoPercentile {
   if @ladder.exact.negative_blocks > 0 { fail :negative_count }
   if @size() == 0 { fail :empty }

@@ -203,3 +203,41 @@ test "a percentile and its bounds are in the same exact block as the true value"
   expect found.low <= found.value <= found.high
   expect (found.low + 40) / step == block and (found.high + 40) / step == block
 }
+
+test "subtracting a snapshot leaves just the later updates" (
+  budget: Budget,
+  seed: Int,
+  before: [(Small, Bool)],
+  after: [(Small, Bool)],
+) {
+  var population = updated(budget, seed, before)
+  snapshot = population
+  for (value, is_insert) in after { apply(edit population, value, is_insert) }
+  expect population.minus(snapshot) == updated(budget, seed, after)
+}
+
+test "a difference counts what left as negative, and then has no percentiles" {
+  change = population_of(small, [5, 30, 31]).minus(population_of(small, [1, 5]))
+  expect change.size() == 1 and change.rank(10).count == -1
+  expect change.percentile(50) fails :negative_count
+}
+
+test "populations with different settings can't be subtracted" {
+  other = each(
+    Settings { ..small, lowest: -41 },
+    Settings { ..small, highest: 61 },
+    Settings { ..small, memory_bytes: 400 },
+    Settings { ..small, seed: 1 },
+  )
+  expect Population.new(small).minus(Population.new(other)) fails :different_settings
+}
+
+test "the largest counts that subtraction can make are usable, and larger ones are refused" {
+  settings = Settings { memory_bytes: 4096 }
+  empty = Population.new(settings)
+  var population = population_of(settings, [12345])
+  for _ in 0..54 { population = population.minus(empty.minus(population)) }
+  expect population.size() == 1 << 54 and population.rank(12345).count == 1 << 54
+  expect population.percentile(99.9).value == 12345
+  expect population.minus(empty.minus(population)) fails :too_large
+}

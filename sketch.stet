@@ -6,7 +6,7 @@
 // pair leans to the left, and since the scale above gives their sum, that's enough to count both.
 // Where values are spread evenly the halves nearly cancel, and add very little noise to the others.
 
-import ./exact { Change }
+import ./counters { Change, difference }
 import ./layout { rows }
 
 pub type Sketch {
@@ -28,6 +28,13 @@ pub fn Sketch.add(edit self, block: u64, change: Change) {
   hash = mix((block / 2) +% @key)
   lean = if block % 2 == 0 { change } else { -change }
   for row in 0..rows { @counters[@place(hash, row)] += sign(hash, row) * lean }
+}
+
+// Returns none if a counter would be too large.
+pub fn Sketch.minus(self, earlier: Sketch) -> Sketch? {
+  require @key == earlier.key and @columns == earlier.columns
+
+  Sketch { key: @key, columns: @columns, counters: try difference(@counters, earlier.counters) }
 }
 
 // Estimates the count of a pair's left block less that of its right one.

@@ -71,6 +71,26 @@ test "a count is close, and within its margin 99 times in 100" {
   expect errors < questions * size / 200
 }
 
+test "a difference's counts are within their margins, though many are negative" {
+  set_time_limit(120s)
+  var questions = 0, misses = 0
+  for seed in 0..seeds {
+    earlier = trial(:spikes, seed)
+    later = trial(:long_tail, seed)
+    change = later.population.minus(earlier.population)
+    var rng = random.new(seed)
+    for _ in 0..50 {
+      value = draw(:long_tail, edit rng)
+      truth = later.sorted.count(v => v <= value) - earlier.sorted.count(v => v <= value)
+      estimate = change.rank(value)
+      questions += 1
+      misses += Int((estimate.count - truth).abs() > estimate.margin)
+    }
+  }
+
+  expect misses <= questions / 50
+}
+
 // How many values lie strictly between these two.
 fn values_between(sorted: [Int], a: Int, b: Int) -> Int {
   if a == b { return 0 }

@@ -1,0 +1,22 @@
+// What exact and hashed counters have in common.
+
+// Whether an update is a removal or an insertion.
+pub type Change = Int where it == -1 or it == 1
+
+// Updates would take decades to get a counter this far from 0, but each subtraction can double one.
+// Stopping here leaves room to add up a counter from every scale without overflow.
+pub const largest = 1 << 54
+
+// Subtracts each counter from its partner. Returns none if a result would be too large.
+pub fn difference(later: [Int], earlier: [Int]) -> List<Int>? {
+  require later.size == earlier.size
+
+  var counters = List<Int>()
+  for at, count in later {
+    net = try count.checked_sub(earlier[at])
+    if net < -largest or net > largest { return none }
+    counters.push(net)
+  }
+
+  counters
+}
