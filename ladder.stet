@@ -110,7 +110,7 @@ fn Ladder.search(self, block: Size, rank: Int) -> u64 {
     middle = offset | (u64(1) << scale)
     if middle > @span { continue }
 
-    left = left_half(count, @sketches[scale].lean(pair_of(offset, scale)))
+    left = left_half(scale, count, @sketches[scale].lean(pair_of(offset, scale)))
     if remaining <= left {
       count = left
     } else {
@@ -130,7 +130,7 @@ fn Ladder.search_margin(self) -> Int {
   for decoy in 0..decoys {
     var below = 0, count = 0
     for scale, sketch in reverse @sketches {
-      left = left_half(count, sketch.noise(0, decoy))
+      left = left_half(scale, count, sketch.noise(0, decoy))
       margin = max(margin, (below + left).abs())
       if scale % 2 == 0 {
         count = left
@@ -163,7 +163,7 @@ fn Ladder.part_below(self, offset: u64, whole: Int, lean: fn(Sketch, u64) -> Int
     // A right half that's past the end is known to be empty.
     if ((offset >> scale) | 1) << scale > @span { continue }
 
-    left = left_half(count, lean(@sketches[scale], pair_of(offset, scale)))
+    left = left_half(scale, count, lean(@sketches[scale], pair_of(offset, scale)))
     if (offset >> scale) & 1 == 0 {
       count = left
     } else {
@@ -182,5 +182,7 @@ fn Ladder.starts_block(self, offset: u64) -> Bool { offset.trailing_zeros() >= @
 
 fn pair_of(offset: u64, scale: Int) -> u64 { offset >> (scale + 1) }
 
-// The count of a pair's left block, from the sum of the two and their difference.
-fn left_half(count: Int, lean: Int) -> Int { (count + lean) >> 1 }
+// The count of a pair's left block, from the sum of the two and their difference. Only noise can
+// leave a half to round. Scales take turns to round it up and down, or every rank would come out
+// low.
+fn left_half(scale: Size, count: Int, lean: Int) -> Int { (count + lean + scale % 2) >> 1 }

@@ -1,6 +1,6 @@
 // Times updates and questions on ten million file sizes, and compares the answers with the truth.
-import random
 import percentiles { Percent, Population, Settings }
+import random
 
 const values_inserted = 10_000_000
 const questions = 2000
@@ -36,7 +36,9 @@ fn measure(title: Str, settings: Settings, sizes: [Int]) {
   Console.print("  update {update_ns} ns, rank {rank_us} us, percentile {percentile_us} us")
   margins = ranks.sum(rank => rank.margin)
   Console.print("  mean rank error {errors / questions}, mean margin {margins / questions}")
-  Console.print("  of {questions} each, {rank_misses} ranks and {percentile_misses} percentiles missed")
+  Console.print(
+    "  of {questions} each, {rank_misses} ranks and {percentile_misses} percentiles missed"
+  )
 }
 
 fn main() {

@@ -71,6 +71,20 @@ test "a count is close, and within its margin 99 times in 100" {
   expect errors < questions * size / 200
 }
 
+test "ranks are neither high nor low on average" {
+  set_time_limit(120s)
+  var questions = 0, excess = 0
+  for seed in 0..seeds {
+    Trial { population, sorted } = trial(:even, seed)
+    for at in 0..size by 40 {
+      questions += 1
+      excess += population.rank(sorted[at]).count - sorted.partition_point(v => v <= sorted[at])
+    }
+  }
+
+  expect excess.abs() < questions
+}
+
 test "a difference's counts are within their margins, though many are negative" {
   set_time_limit(120s)
   var questions = 0, misses = 0
