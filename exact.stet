@@ -28,6 +28,8 @@ pub fn ExactScales.new(blocks: Size) -> ExactScales {
 
 pub fn ExactScales.blocks(self) -> Size { @levels[0].size }
 
+pub fn ExactScales.counter_count(self) -> Int { @levels.sum(level => level.size) }
+
 pub fn ExactScales.total(self) -> Int { @levels[@levels.size - 1][0] }
 
 pub fn ExactScales.count_in(self, block: Size) -> Int {

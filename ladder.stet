@@ -35,6 +35,10 @@ pub fn Ladder.new(span: u64, layout: Layout, seed: Int) -> Ladder {
 
 pub fn Ladder.hashed_scales(self) -> Int { @sketches.size }
 
+pub fn Ladder.counter_count(self) -> Int {
+  @exact.counter_count() + @sketches.sum(sketch => sketch.counter_count())
+}
+
 pub fn Ladder.add(edit self, offset: u64, change: Change) {
   require offset <= @span
 

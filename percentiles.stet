@@ -114,6 +114,9 @@ pub fn Population.new(settings: Settings = Settings {}) -> Population fails Sett
   Population { settings, ladder: Ladder.new(span, plan, settings.seed) }
 }
 
+// The bytes that the counters take, which never changes. It's at most `memory_bytes`.
+pub fn Population.bytes_used(self) -> Int { @ladder.counter_count() * counter_bytes }
+
 // The size of the smallest blocks that are counted exactly, which is a power of two. The blocks
 // start from the lowest value in the settings, and any range that's made of whole ones is exact.
 pub fn Population.exact_block_size(self) -> u64 { u64(1) << @ladder.hashed_scales() }

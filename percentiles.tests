@@ -43,6 +43,38 @@ test "settings that can't work are refused" {
   expect Population.new(Settings { memory_bytes: 100 }) fails :too_little_memory
 }
 
+test "any range keeps to its budget, with every scale exact that fits an equal share" (
+  a: Int,
+  b: Int,
+  memory_bytes: u16,
+) {
+  settings = Settings { lowest: min(a, b), highest: max(a, b), memory_bytes }
+  span = i128(settings.highest) - settings.lowest
+  scales = u64(span).bit_width() + 1
+  var population = Population.new(settings) catch :too_little_memory {
+    expect memory_bytes < 40 * scales
+    return
+  }
+
+  population.insert(a)
+  population.insert(b)
+  expect population.bytes_used() <= memory_bytes
+  expect population.size() == 2 and population.rank(settings.highest).count == 2
+  expect settings.lowest <= population.percentile(0).low
+  expect population.percentile(100).high <= settings.highest
+
+  // The coarsest hashed scale has blocks of half this size.
+  step = i128(population.exact_block_size())
+  if step > 1 {
+    expect (span / (step / 2) + 1) * 8 > Int(memory_bytes) / scales
+  }
+}
+
+test "a budget is put to use" {
+  expect Population.new().bytes_used() > 1_040_000
+  expect Population.new(Settings { lowest: 0, highest: 255 }).bytes_used() == 511 * 8
+}
+
 test "a range of one value needs one counter" {
   population = population_of(Settings { lowest: 9, highest: 9, memory_bytes: 8 }, [9, 9])
   expect population.rank(8).count == 0 and population.rank(9).count == 2

@@ -24,6 +24,8 @@ pub fn Sketch.new(columns: Size, key: u64) -> Sketch {
   Sketch { key, columns, counters: List.filled(columns * rows, 0) }
 }
 
+pub fn Sketch.counter_count(self) -> Size { @counters.size }
+
 pub fn Sketch.add(edit self, block: u64, change: Change) {
   hash = mix((block / 2) +% @key)
   lean = if block % 2 == 0 { change } else { -change }
