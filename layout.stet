@@ -22,11 +22,30 @@ pub fn scale_count(span: u64) -> Int { span.bit_width() + 1 }
 // that fits is exact, and passes on what it doesn't use. The first that doesn't fit is hashed, as
 // are all below it. Returns none if that leaves less than one column for each of them.
 pub fn plan(span: u64, counters: Size) -> Layout? {
+  claim if counters >= rows * scale_count(span) { result is not none }
+  claim if result is some(layout) {
+    layout.hashed_scales < scale_count(span) and (layout.hashed_scales == 0 or layout.columns >= 1)
+  }
+
+  // The budget is kept.
+  claim if result is some(layout) {
+    exact_counters(span, layout.hashed_scales) + layout.hashed_scales * rows * layout.columns
+      <= counters
+  }
+
+  // No scale is hashed that would fit in an equal share of the budget.
+  claim if result is some(layout) {
+    every scale in 0..layout.hashed_scales { block_count(span, scale) > counters / scale_count(span) }
+  }
+
   if counters == 0 { return none }
 
   // The top scale is the size of the population, which is always exact.
   var left = counters - 1
   for scale in reverse 0..span.bit_width() {
+    invariant left + exact_counters(span, scale) == counters
+    invariant left >= scale * (counters / scale_count(span))
+
     share = left / (scale + 1)
     last_block = span >> scale
     if last_block >= u64(share) {
@@ -38,4 +57,14 @@ pub fn plan(span: u64, counters: Size) -> Layout? {
   }
 
   Layout { hashed_scales: 0, columns: 0 }
+}
+
+spec fn block_count(span: u64, scale: Int) -> Int {
+  if 0 <= scale < 64 { (span >> scale) + 1 } else { 1 }
+}
+
+// The counters that it takes to count this scale exactly, and all those above it.
+spec fn exact_counters(span: u64, finest: Int) -> Int {
+  if finest >= span.bit_width() { return 1 }
+  block_count(span, finest) + exact_counters(span, finest + 1)
 }
