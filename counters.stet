@@ -10,6 +10,9 @@ pub const largest = 1 << 54
 // Subtracts each counter from its partner. Returns none if a result would be too large.
 pub fn difference(later: [Int], earlier: [Int]) -> List<Int>? {
   require later.size == earlier.size
+  claim if result is some(net) { is_difference(later, earlier, net) }
+  claim (result is none)
+    == any at in 0..later.size { not (-largest <= later[at] - earlier[at] <= largest) }
 
   var counters = List<Int>()
   for at, count in later {
@@ -19,4 +22,10 @@ pub fn difference(later: [Int], earlier: [Int]) -> List<Int>? {
   }
 
   counters
+}
+
+pub spec fn is_difference(later: [Int], earlier: [Int], net: [Int]) -> Bool {
+  later.size == net.size
+    and earlier.size == net.size
+    and every at in 0..net.size { net[at] == later[at] - earlier[at] }
 }

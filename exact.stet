@@ -2,23 +2,34 @@
 //
 // "Block" alone means a block of the finest of these scales. They're numbered from 0.
 
-import ./counters { Change, difference }
+part proofs/exact
+
+import ./counters { Change, difference, is_difference }
 
 pub type ExactScales {
-  // The finest scale is first, and the last has a single counter. Each counter above the finest is
-  // the sum of the two below it, or of the one that's left at the end.
+  // The finest scale is first, and the last has a single counter.
   levels: List<List<Int>>,
   // How many blocks have had more removals than insertions.
   pub readonly negative_blocks: Size = 0,
 }
+  claim @levels.size >= 1 and @levels[@levels.size - 1].size == 1
+  claim is_stacked(@levels)
+  claim @negative_blocks == @levels[0].count(count => count < 0)
 
 pub ExactScales is Equal
 
 pub fn ExactScales.new(blocks: Size) -> ExactScales {
   require blocks >= 1
+  claim result.counts().size == blocks and every count in result.counts() { count == 0 }
 
   var levels: List<List<Int>> = [List.filled(blocks, 0)], size = blocks
   while size > 1 {
+    invariant levels.size >= 1 and levels[0].size == blocks and levels[levels.size - 1].size == size
+    invariant size >= 1 and is_stacked(levels)
+    invariant every level in levels {
+      every count in level { count == 0 }
+    }
+
     size = (size + 1) / 2
     levels.push(List.filled(size, 0))
   }
@@ -30,7 +41,12 @@ pub fn ExactScales.blocks(self) -> Size { @levels[0].size }
 
 pub fn ExactScales.counter_count(self) -> Int { @levels.sum(level => level.size) }
 
-pub fn ExactScales.total(self) -> Int { @levels[@levels.size - 1][0] }
+pub fn ExactScales.total(self) -> Int {
+  claim result == @counts().sum()
+
+  proof totals_agree(@levels, @levels.size - 1)
+  @levels[@levels.size - 1][0]
+}
 
 pub fn ExactScales.count_in(self, block: Size) -> Int {
   require block < @blocks()
@@ -40,13 +56,21 @@ pub fn ExactScales.count_in(self, block: Size) -> Int {
 
 pub fn ExactScales.add(edit self, block: Size, change: Change) {
   require block < @blocks()
+  claim is_changed_at((old self).counts(), @counts(), block, change)
 
   before = @levels[0][block]
   @negative_blocks += Int(before + change < 0) - Int(before < 0)
 
   var at = block
-  for edit level in @levels {
-    level[at] += change
+  for scale in 0..@levels.size {
+    invariant @levels.size == (old @levels).size and at == ancestor(block, scale)
+    invariant scale == @levels.size or at < @levels[scale].size
+    invariant every k in scale..@levels.size { @levels[k] == (old @levels)[k] }
+    invariant every k in 0..scale {
+      is_changed_at((old @levels)[k], @levels[k], ancestor(block, k), change)
+    }
+
+    @levels[scale][at] += change
     at /= 2
   }
 }
@@ -54,9 +78,17 @@ pub fn ExactScales.add(edit self, block: Size, change: Change) {
 // Returns none if a counter would be too large.
 pub fn ExactScales.minus(self, earlier: ExactScales) -> ExactScales? {
   require @blocks() == earlier.blocks()
+  claim if result is some(net) { is_difference(@counts(), earlier.counts(), net.counts()) }
 
+  proof shapes_agree(@levels, earlier.levels)
   var levels = List<List<Int>>()
-  for scale, level in @levels { levels.push(try difference(level, earlier.levels[scale])) }
+  for scale, level in @levels {
+    invariant levels.size == scale
+    invariant every k in 0..scale { is_difference(@levels[k], earlier.levels[k], levels[k]) }
+
+    levels.push(try difference(level, earlier.levels[scale]))
+  }
+
   negative_blocks = levels[0].count(count => count < 0)
   ExactScales { levels, negative_blocks }
 }
@@ -64,9 +96,17 @@ pub fn ExactScales.minus(self, earlier: ExactScales) -> ExactScales? {
 // The count of all the blocks before this one, which takes at most one counter from each scale.
 pub fn ExactScales.count_before(self, block: Size) -> Int {
   require block < @blocks()
+  claim result == @counts()[..block].sum()
 
   var count = 0, at = block
-  for level in @levels {
+  for scale, level in @levels {
+    invariant if scale < @levels.size {
+      at < @levels[scale].size and count + @levels[scale][..at].sum() == @counts()[..block].sum()
+    } else {
+      count == @counts()[..block].sum()
+    }
+
+    proof if scale + 1 < @levels.size { prefixes_agree(level, @levels[scale + 1], at / 2) }
     if at % 2 == 1 { count += level[at - 1] }
     at /= 2
   }
@@ -77,9 +117,15 @@ pub fn ExactScales.count_before(self, block: Size) -> Int {
 // The block that holds the value of this rank, where the least value has rank 1.
 pub fn ExactScales.block_of_rank(self, rank: Int) -> Size {
   require 1 <= rank <= @total()
+  claim result < @blocks()
+  claim @counts()[..result].sum() < rank <= @counts()[..result + 1].sum()
 
   var at = 0, remaining = rank
   for scale in reverse 0..@levels.size - 1 {
+    invariant 0 <= at < @levels[scale].size and 1 <= remaining <= @levels[scale][at]
+    invariant @levels[scale][..at].sum() + remaining == rank
+
+    proof prefixes_agree(@levels[scale], @levels[scale + 1], at)
     at *= 2
     left = @levels[scale][at]
     if remaining > left {
@@ -89,4 +135,24 @@ pub fn ExactScales.block_of_rank(self, rank: Int) -> Size {
   }
 
   at
+}
+
+// The count in each block. Everything else is determined by these.
+pub spec fn ExactScales.counts(self) -> [Int] { @levels[0] }
+
+// Each counter of a scale is the sum of the two below it, or of the one that's left at the end.
+spec fn is_above(finer: [Int], coarser: [Int]) -> Bool {
+  finer.size > 1 and coarser.size == (finer.size + 1) / 2 and every at in 0..coarser.size {
+    coarser[at] == finer[2 * at] + if 2 * at + 1 < finer.size { finer[2 * at + 1] } else { 0 }
+  }
+}
+
+spec fn is_stacked(levels: [List<Int>]) -> Bool {
+  every scale in 1..levels.size { is_above(levels[scale - 1], levels[scale]) }
+}
+
+pub spec fn is_changed_at(before: [Int], after: [Int], place: Int, change: Int) -> Bool {
+  0 <= place < before.size and after.size == before.size and every at in 0..before.size {
+    after[at] == before[at] + if at == place { change } else { 0 }
+  }
 }

@@ -35,7 +35,9 @@ pub fn plan(span: u64, counters: Size) -> Layout? {
 
   // No scale is hashed that would fit in an equal share of the budget.
   claim if result is some(layout) {
-    every scale in 0..layout.hashed_scales { block_count(span, scale) > counters / scale_count(span) }
+    every scale in 0..layout.hashed_scales {
+      block_count(span, scale) > counters / scale_count(span)
+    }
   }
 
   if counters == 0 { return none }

@@ -1,0 +1,34 @@
+// Lemmas for the proofs in exact.stet.
+
+part of exact
+
+// The counter that covers a block, this many scales up.
+spec fn ancestor(block: Int, scale: Int) -> Int {
+  if scale <= 0 { block } else { ancestor(block, scale - 1) / 2 }
+}
+
+proof fn prefixes_agree(finer: [Int], coarser: [Int], size: Int) {
+  require is_above(finer, coarser), 0 <= size <= coarser.size
+  claim coarser[..size].sum() == finer[..min(2 * size, finer.size)].sum()
+
+  if size > 0 { prefixes_agree(finer, coarser, size - 1) }
+}
+
+proof fn totals_agree(levels: [List<Int>], scale: Int) {
+  require is_stacked(levels), 0 <= scale < levels.size
+  claim levels[scale].sum() == levels[0].sum()
+
+  if scale > 0 {
+    totals_agree(levels, scale - 1)
+    prefixes_agree(levels[scale - 1], levels[scale], levels[scale].size)
+  }
+}
+
+proof fn shapes_agree(a: [List<Int>], b: [List<Int>]) {
+  require a.size >= 1, is_stacked(a), a[a.size - 1].size == 1
+  require b.size >= 1, is_stacked(b), b[b.size - 1].size == 1
+  require a[0].size == b[0].size
+  claim a.size == b.size and every scale in 0..a.size { a[scale].size == b[scale].size }
+
+  prove every scale in 0..min(a.size, b.size) { a[scale].size == b[scale].size }
+}
