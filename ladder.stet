@@ -10,8 +10,8 @@
 // the margin.
 
 import random
-import ./counters { Change }
-import ./exact { ExactScales }
+import ./counters { Change, is_difference }
+import ./exact { ExactScales, is_changed_at }
 import ./layout { Layout }
 import ./sketch { Sketch }
 
@@ -19,15 +19,18 @@ import ./sketch { Sketch }
 const decoys = 99
 
 pub type Ladder {
-  span: u64,
+  pub readonly span: u64,
   pub readonly exact: ExactScales,
   // The sketch at index k is for scale k, and the exact scales carry on from the last of them.
   sketches: List<Sketch>,
 } where sketches.size <= 63
+  claim @exact.counts().size == (@span >> @sketches.size) + 1
 
 pub Ladder is Equal
 
 pub fn Ladder.new(span: u64, layout: Layout, seed: Int) -> Ladder {
+  claim result.span == span and result.hashed_scales() == layout.hashed_scales and result.is_blank()
+
   var keys = random.new(seed), sketches = List<Sketch>()
   for _ in 0..layout.hashed_scales { sketches.push(Sketch.new(layout.columns, keys.next())) }
   Ladder { span, exact: ExactScales.new(Int(span >> layout.hashed_scales) + 1), sketches }
@@ -39,19 +42,26 @@ pub fn Ladder.counter_count(self) -> Int {
   @exact.counter_count() + @sketches.sum(sketch => sketch.counter_count())
 }
 
-pub fn Ladder.add(edit self, offset: u64, change: Change) {
-  require offset <= @span
-
-  @exact.add(@block_of(offset), change)
-  var block = offset
-  for edit sketch in @sketches {
-    sketch.add(block, change)
-    block /= 2
-  }
+// Whether two ladders put each offset in the same counters.
+pub fn Ladder.is_like(self, other: Ladder) -> Bool {
+  @span == other.span
+    and @sketches.size == other.sketches.size
+    and @sketches.size.all_below(scale => @sketches[scale].is_like(other.sketches[scale]))
 }
 
-// Both ladders have to have been made alike. Returns none if a counter would be too large.
+pub fn Ladder.add(edit self, offset: u64, change: Change) {
+  require offset <= @span
+  claim @is_updated(old self, offset, change)
+
+  @exact.add(@block_of(offset), change)
+  for scale, edit sketch in @sketches { sketch.add(offset >> scale, change) }
+}
+
+// Returns none if a counter would be too large.
 pub fn Ladder.minus(self, earlier: Ladder) -> Ladder? {
+  require @is_like(earlier)
+  claim if result is some(net) { net.is_net_of(self, earlier) }
+
   var sketches = List<Sketch>()
   for scale, sketch in @sketches { sketches.push(try sketch.minus(earlier.sketches[scale])) }
   Ladder { span: @span, exact: try @exact.minus(earlier.exact), sketches }
@@ -190,3 +200,28 @@ fn pair_of(offset: u64, scale: Int) -> u64 { offset >> (scale + 1) }
 // leave a half to round. Scales take turns to round it up and down, or every rank would come out
 // low.
 fn left_half(scale: Size, count: Int, lean: Int) -> Int { (count + lean + scale % 2) >> 1 }
+
+pub spec fn Ladder.is_blank(self) -> Bool {
+  (every count in @exact.counts() { count == 0 })
+    and every sketch in @sketches { sketch.is_blank() }
+}
+
+pub spec fn Ladder.is_updated(self, before: Ladder, offset: u64, change: Change) -> Bool {
+  @span == before.span
+    and @sketches.size == before.sketches.size
+    and is_changed_at(before.exact.counts(), @exact.counts(), offset >> @sketches.size, change)
+    and every scale, sketch in @sketches {
+      sketch.is_updated(before.sketches[scale], offset >> scale, change)
+    }
+}
+
+pub spec fn Ladder.is_net_of(self, later: Ladder, earlier: Ladder) -> Bool {
+  @span == later.span
+    and @sketches.size == later.sketches.size
+    and @span == earlier.span
+    and @sketches.size == earlier.sketches.size
+    and is_difference(later.exact.counts(), earlier.exact.counts(), @exact.counts())
+    and every scale, sketch in @sketches {
+      sketch.is_net_of(later.sketches[scale], earlier.sketches[scale])
+    }
+}

@@ -3,6 +3,8 @@
 
 pub module
 
+part proofs/laws
+
 import ./counters { Change }
 import ./ladder { Ladder }
 import ./layout
@@ -101,6 +103,7 @@ SubtractionError is Shown {
 
 // A copy of a Population is a snapshot of it.
 pub type Population { pub readonly settings: Settings, ladder: Ladder }
+  claim @ladder.span == @settings.highest - @settings.lowest
 
 pub Population is Equal
 
@@ -129,6 +132,9 @@ pub fn Population.insert(edit self, value: Int) fails OutOfRange { @update(value
 pub fn Population.remove(edit self, value: Int) fails OutOfRange { @update(value, -1) }
 
 fn Population.update(edit self, value: Int, change: Change) fails OutOfRange {
+  claim fails == (value < @settings.lowest or value > @settings.highest)
+  claim if fails { identical(self, old self) } else { @is_updated(old self, value, change) }
+
   if not (@settings.lowest <= value <= @settings.highest) { fail OutOfRange { value } }
 
   @ladder.add(@settings.offset_of(value), change)
@@ -195,4 +201,10 @@ fn Settings.offset_of(self, value: Int) -> u64 {
   require value >= @lowest
 
   u64(i128(value) - @lowest)
+}
+
+spec fn Population.is_updated(self, before: Population, value: Int, change: Change) -> Bool {
+  @settings == before.settings
+    and @settings.lowest <= value
+    and @ladder.is_updated(before.ladder, @settings.offset_of(value), change)
 }

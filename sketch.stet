@@ -6,7 +6,7 @@
 // pair leans to the left, and since the scale above gives their sum, that's enough to count both.
 // Where values are spread evenly the halves nearly cancel, and add very little noise to the others.
 
-import ./counters { Change, difference }
+import ./counters { Change, difference, is_difference }
 import ./layout { rows }
 
 pub type Sketch {
@@ -20,21 +20,38 @@ pub Sketch is Equal
 
 pub fn Sketch.new(columns: Size, key: u64) -> Sketch {
   require columns >= 1
+  claim result.is_blank()
 
   Sketch { key, columns, counters: List.filled(columns * rows, 0) }
 }
 
 pub fn Sketch.counter_count(self) -> Size { @counters.size }
 
+// Whether two sketches put each block in the same counters.
+pub fn Sketch.is_like(self, other: Sketch) -> Bool {
+  @key == other.key and @columns == other.columns
+}
+
 pub fn Sketch.add(edit self, block: u64, change: Change) {
+  claim @is_updated(old self, block, change)
+
   hash = mix((block / 2) +% @key)
   lean = if block % 2 == 0 { change } else { -change }
-  for row in 0..rows { @counters[@place(hash, row)] += sign(hash, row) * lean }
+  for row in 0..rows {
+    invariant @is_like(old self) and every at in 0..@counters.size {
+      @counters[at]
+        == (old @counters)[at]
+          + if at % rows < row { change * weight(@key, @columns, block, at) } else { 0 }
+    }
+
+    @counters[place(hash, row, @columns)] += sign(hash, row) * lean
+  }
 }
 
 // Returns none if a counter would be too large.
 pub fn Sketch.minus(self, earlier: Sketch) -> Sketch? {
-  require @key == earlier.key and @columns == earlier.columns
+  require @is_like(earlier)
+  claim if result is some(net) { net.is_net_of(self, earlier) }
 
   Sketch { key: @key, columns: @columns, counters: try difference(@counters, earlier.counters) }
 }
@@ -51,7 +68,7 @@ pub fn Sketch.noise(self, pair: u64, decoy: Size) -> Int {
 fn Sketch.read(self, hash: u64) -> Int {
   var readings = [0; rows]
   for row in 0..rows {
-    readings[row] = sign(hash, row) * @counters[@place(hash, row)]
+    readings[row] = sign(hash, row) * @counters[place(hash, row, @columns)]
   }
 
   median(readings)
@@ -69,8 +86,11 @@ const row_multipliers: [u64; rows] = [
 ]
 
 // The index of a row's counter for this hash.
-fn Sketch.place(self, hash: u64, row: Row) -> Int {
-  column = (hash *% row_multipliers[row]).mul_high(u64(@columns))
+fn place(hash: u64, row: Row, columns: Size) -> Int {
+  require columns >= 1
+  claim 0 <= result < columns * rows and result % rows == row
+
+  column = (hash *% row_multipliers[row]).mul_high(u64(columns))
   Int(column) * rows + row
 }
 
@@ -88,4 +108,28 @@ fn median(five: [Int; rows]) -> Int {
   a = max(min(five[0], five[1]), min(five[2], five[3]))
   b = min(max(five[0], five[1]), max(five[2], five[3]))
   max(min(a, b), min(max(a, b), five[4]))
+}
+
+// What one insertion of a block adds to the counter at this index. It doesn't depend on the
+// counters.
+spec fn weight(key: u64, columns: Size, block: u64, at: Int) -> Int {
+  hash = mix((block / 2) +% key)
+  if at < 0 or columns == 0 or at != place(hash, at % rows, columns) { return 0 }
+  if block % 2 == 0 { sign(hash, at % rows) } else { -sign(hash, at % rows) }
+}
+
+pub spec fn Sketch.is_blank(self) -> Bool {
+  every counter in @counters { counter == 0 }
+}
+
+pub spec fn Sketch.is_updated(self, before: Sketch, block: u64, change: Change) -> Bool {
+  @is_like(before) and every at in 0..@counters.size {
+    @counters[at] == before.counters[at] + change * weight(@key, @columns, block, at)
+  }
+}
+
+pub spec fn Sketch.is_net_of(self, later: Sketch, earlier: Sketch) -> Bool {
+  @is_like(later)
+    and @is_like(earlier)
+    and is_difference(later.counters, earlier.counters, @counters)
 }

@@ -26,13 +26,12 @@ test "a few crowded blocks don't disturb the other readings" {
 
 test "blocks at any regular spacing are spread over each row, with both signs" {
   shift = each(0, 7, 20, 50)
-  sketch = Sketch.new(16, 0)
   var positive = List.filled(16 * rows, 0), negative = List.filled(16 * rows, 0)
   for i in 0..3200 {
     hash = mix(u64(i) << shift)
     for row in 0..rows {
       edit tally = if sign(hash, row) > 0 { positive } else { negative }
-      tally[sketch.place(hash, row)] += 1
+      tally[place(hash, row, 16)] += 1
     }
   }
 
