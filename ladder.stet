@@ -76,6 +76,11 @@ pub fn Ladder.is_exact_between(self, first: u64, last: u64) -> Bool {
 
 pub fn Ladder.count_between(self, first: u64, last: u64) -> Int {
   require first <= last <= @span
+  claim if @is_exact_between(first, last) {
+    result
+      == @exact.counts()[..(last >> @hashed_scales()) + 1].sum()
+        - @exact.counts()[..first >> @hashed_scales()].sum()
+  }
 
   through = if last == @span { @exact.total() } else { @count_below(last + 1) }
   through - @count_below(first)
@@ -103,6 +108,13 @@ pub data Bracket { low: u64, estimate: u64, high: u64 }
 // the exact block that holds it.
 pub fn Ladder.find_rank(self, rank: Int) -> Bracket {
   require 1 <= rank <= @exact.total()
+  claim if @hashed_scales() == 0 {
+    result.estimate <= @span
+      and result.low == result.estimate
+      and result.high == result.estimate
+      and @exact.counts()[..result.estimate].sum() < rank
+      and rank <= @exact.counts()[..result.estimate + 1].sum()
+  }
 
   block = @exact.block_of_rank(rank)
   rank_in_block = rank - @exact.count_before(block)
@@ -159,6 +171,8 @@ fn Ladder.search_margin(self) -> Int {
 }
 
 fn Ladder.count_below(self, offset: u64) -> Int {
+  claim if @starts_block(offset) { result == @exact.counts()[..@block_of(offset)].sum() }
+
   block = @block_of(offset)
   @exact.count_before(block)
     + @part_below(offset, @exact.count_in(block), (sketch, pair) => sketch.lean(pair))
@@ -192,7 +206,11 @@ fn Ladder.part_below(self, offset: u64, whole: Int, lean: fn(Sketch, u64) -> Int
 // The block of the finest exact scale that holds this offset.
 fn Ladder.block_of(self, offset: u64) -> Size { Int(offset >> @sketches.size) }
 
-fn Ladder.starts_block(self, offset: u64) -> Bool { offset.trailing_zeros() >= @sketches.size }
+fn Ladder.starts_block(self, offset: u64) -> Bool {
+  claim result == (offset % (1 << @sketches.size) == 0)
+
+  offset.trailing_zeros() >= @sketches.size
+}
 
 fn pair_of(offset: u64, scale: Int) -> u64 { offset >> (scale + 1) }
 

@@ -110,6 +110,8 @@ pub Population is Equal
 const counter_bytes = 8
 
 pub fn Population.new(settings: Settings = Settings {}) -> Population fails SettingsError {
+  claim if succeeds { result.settings == settings and result.ladder.is_blank() }
+
   if settings.lowest > settings.highest { fail :lowest_above_highest }
 
   span = settings.offset_of(settings.highest)
@@ -143,6 +145,10 @@ fn Population.update(edit self, value: Int, change: Change) fails OutOfRange {
 // The population that holds just the updates made since an earlier snapshot. Its counts are net
 // changes, and so may be negative. Any two populations with the same settings can be subtracted.
 pub fn Population.minus(self, earlier: Population) -> Population fails SubtractionError {
+  claim if succeeds {
+    result.settings == @settings and result.ladder.is_net_of(@ladder, earlier.ladder)
+  }
+
   if @settings != earlier.settings { fail :different_settings }
 
   ladder = @ladder.minus(earlier.ladder) else fail :too_large
@@ -158,6 +164,14 @@ pub fn Population.rank(self, value: Int) -> Estimate { @count_between(Int.min_va
 // How many values are from low to high, including both. The range may be empty, and may reach
 // outside the one in the settings.
 pub fn Population.count_between(self, low: Int, high: Int) -> Estimate {
+  // A range is exact if it starts and ends at the edges of exact blocks, or of the whole range.
+  claim if (low <= @settings.lowest or (low - @settings.lowest) % @exact_block_size() == 0)
+      and (high >= @settings.highest or (high + 1 - @settings.lowest) % @exact_block_size() == 0) {
+    result.is_exact
+  }
+
+  claim if result.is_exact { result.margin == 0 }
+
   if low > high or low > @settings.highest or high < @settings.lowest {
     return Estimate { count: 0, margin: 0, is_exact: true }
   }
@@ -177,6 +191,15 @@ pub fn Population.count_between(self, low: Int, high: Int) -> Estimate {
 // Careful: this only has a meaning if no value's count is negative. It fails if the exact scales
 // show one, but can't see one that's outweighed by others in the same exact block.
 pub fn Population.percentile(self, percent: Percent) -> Percentile fails NoPercentile {
+  spec counts = @ladder.exact.counts()
+  claim fails == (counts.sum() == 0 or any count in counts { count < 0 })
+  claim if succeeds { result.is_exact == (@exact_block_size() == 1) }
+  claim if succeeds and result.is_exact {
+    offset = result.value - @settings.lowest
+    0 <= offset < counts.size
+      and counts[..offset].sum() < nearest_rank(percent, @size()) <= counts[..offset + 1].sum()
+  }
+
   if @ladder.exact.negative_blocks > 0 { fail :negative_count }
   if @size() == 0 { fail :empty }
 
@@ -191,6 +214,12 @@ pub fn Population.percentile(self, percent: Percent) -> Percentile fails NoPerce
 
 // The rank of a percentile among this many values, counting from 1.
 fn nearest_rank(percent: Percent, size: Int) -> Int {
+  require size >= 1
+
+  // It's the least rank that covers this percent of the values.
+  claim 1 <= result <= size and result * 100_000_000 >= size * percent.units
+  claim result == 1 or (result - 1) * 100_000_000 < size * percent.units
+
   whole: Percent = 100
   max(1, Int((i128(size) * percent.units + whole.units - 1) / whole.units))
 }
@@ -199,6 +228,7 @@ fn Settings.value_at(self, offset: u64) -> Int { Int(i128(offset) + @lowest) }
 
 fn Settings.offset_of(self, value: Int) -> u64 {
   require value >= @lowest
+  claim result == value - @lowest
 
   u64(i128(value) - @lowest)
 }

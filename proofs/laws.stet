@@ -31,3 +31,149 @@ fn order_does_not_matter(edit one: Population, edit other: Population, a: Update
   other.apply(a)
   proof counts_determine_scales(one.ladder.exact, other.ladder.exact)
 }
+
+// Subtracting a snapshot gives the population that started empty and had just the later updates.
+fn subtraction_leaves_later_updates(
+  snapshot: Population,
+  take empty: Population,
+  updates: [Update],
+) -> Bool {
+  proved require empty.settings == snapshot.settings and empty.ladder.is_like(snapshot.ladder)
+  proved require empty.ladder.is_blank()
+  claim if succeeds { result }
+
+  var later = copy snapshot, fresh = empty
+  for update in updates {
+    invariant later.settings == snapshot.settings and fresh.settings == snapshot.settings
+    invariant fresh.ladder.is_net_of(later.ladder, snapshot.ladder)
+
+    later.apply(update)
+    fresh.apply(update)
+  }
+
+  net = later.minus(snapshot)
+  proof counts_determine_scales(net.ladder.exact, fresh.ladder.exact)
+  net == fresh
+}
+
+// The insertions less the removals, of the values from low to high.
+spec fn true_count(updates: [Update], low: Int, high: Int) -> Int {
+  updates.sum(update => {
+    if update.value < low or update.value > high { 0 } else if update.is_insertion { 1 } else { -1 }
+  })
+}
+
+// Whether the exact blocks hold just these updates.
+spec fn Population.holds(self, updates: [Update]) -> Bool {
+  step = 1 << @ladder.hashed_scales()
+  (every update in updates { @settings.lowest <= update.value <= @settings.highest })
+    and every blocks in 0..=@ladder.exact.counts().size {
+      @ladder.exact.counts()[..blocks].sum()
+        == true_count(updates, @settings.lowest, @settings.lowest + blocks * step - 1)
+    }
+}
+
+// What `holds` says of the blocks that come before the value `end`.
+proof fn holds_at(population: Population, updates: [Update], blocks: Int, end: Int) {
+  require population.holds(updates), 0 <= blocks <= population.ladder.exact.counts().size
+  require end == population.settings.lowest + blocks * (1 << population.ladder.hashed_scales())
+  claim population.ladder.exact.counts()[..blocks].sum()
+    == true_count(updates, population.settings.lowest, end - 1)
+}
+
+fn population_after(settings: Settings, updates: [Update]) -> Population {
+  claim if succeeds { result.settings == settings and result.holds(updates) }
+
+  var population = Population.new(settings)
+  for done, update in updates {
+    invariant population.settings == settings and population.holds(updates[..done])
+
+    population.apply(update)
+  }
+
+  population
+}
+
+// A count that says it's exact is right, whatever updates came before.
+fn exact_counts_are_true(settings: Settings, updates: [Update], low: Int, high: Int) -> Estimate {
+  claim if succeeds and result.is_exact { result.count == true_count(updates, low, high) }
+
+  population = population_after(settings, updates)
+  estimate = population.count_between(low, high)
+  proof if low <= high
+      and low <= settings.highest
+      and high >= settings.lowest
+      and estimate.is_exact {
+    first = settings.offset_of(max(low, settings.lowest))
+    last = settings.offset_of(min(high, settings.highest))
+    scales = population.ladder.hashed_scales()
+    start = settings.lowest + (first >> scales) * (1 << scales)
+    end = settings.lowest + ((last >> scales) + 1) * (1 << scales)
+    prove start == max(low, settings.lowest)
+    prove end == high + 1 or (end > settings.highest and high >= settings.highest)
+    counts = population.ladder.exact.counts()
+    holds_at(population, updates, first >> scales, start)
+    holds_at(population, updates, (last >> scales) + 1, end)
+    prove estimate.count == counts[..(last >> scales) + 1].sum() - counts[..first >> scales].sum()
+    counts_subtract(updates, settings, low, high, start, end)
+  }
+
+  prove if low > high or low > settings.highest or high < settings.lowest {
+    true_count(updates, low, high) == 0
+  }
+
+  estimate
+}
+
+// The range from low to high has the same values in it as the one from start to just before end.
+proof fn counts_subtract(
+  updates: [Update],
+  settings: Settings,
+  low: Int,
+  high: Int,
+  start: Int,
+  end: Int,
+) {
+  require every update in updates { settings.lowest <= update.value <= settings.highest }
+  require start == max(low, settings.lowest), low <= high, start <= end
+  require end == high + 1 or (end > settings.highest and high >= settings.highest)
+  claim true_count(updates, low, high)
+    == true_count(updates, settings.lowest, end - 1)
+      - true_count(updates, settings.lowest, start - 1)
+}
+
+// A percentile that says it's exact is the value at which the count reaches the percentile's rank.
+fn exact_percentiles_are_true(
+  settings: Settings,
+  updates: [Update],
+  percent: Percent,
+) -> Percentile {
+  spec size = true_count(updates, settings.lowest, settings.highest)
+  claim if succeeds and result.is_exact {
+    below = true_count(updates, settings.lowest, result.value - 1)
+    through = true_count(updates, settings.lowest, result.value)
+    through >= 1
+      and through * 100_000_000 >= size * percent.units
+      and (below <= 0 or below * 100_000_000 < size * percent.units)
+  }
+
+  population = population_after(settings, updates)
+  found = population.percentile(percent)
+  proof if found.is_exact {
+    counts = population.ladder.exact.counts()
+    offset = found.value - settings.lowest
+    prove counts[..counts.size].sum() == size
+    holds_at(population, updates, offset, found.value)
+    holds_at(population, updates, offset + 1, found.value + 1)
+  }
+
+  found
+}
+
+fn size_is_true(settings: Settings, updates: [Update]) -> Int {
+  claim if succeeds {
+    result == true_count(updates, Int.min_value(), Int.max_value())
+  }
+
+  population_after(settings, updates).size()
+}
