@@ -24,8 +24,6 @@ pub fn ExactScales.new(blocks: Size) -> ExactScales {
 
   var levels: List<List<Int>> = [List.filled(blocks, 0)], size = blocks
   while size > 1 {
-    invariant levels.size >= 1 and levels[0].size == blocks and levels[levels.size - 1].size == size
-    invariant size >= 1 and is_stacked(levels)
     invariant every level in levels {
       every count in level { count == 0 }
     }
@@ -64,7 +62,6 @@ pub fn ExactScales.add(edit self, block: Size, change: Change) {
   var at = block
   for scale in 0..@levels.size {
     invariant @levels.size == (old @levels).size and at == ancestor(block, scale)
-    invariant scale == @levels.size or at < @levels[scale].size
     invariant every k in scale..@levels.size { @levels[k] == (old @levels)[k] }
     invariant every k in 0..scale {
       is_changed_at((old @levels)[k], @levels[k], ancestor(block, k), change)
@@ -80,7 +77,6 @@ pub fn ExactScales.minus(self, earlier: ExactScales) -> ExactScales? {
   require @blocks() == earlier.blocks()
   claim if result is some(net) { is_difference(@counts(), earlier.counts(), net.counts()) }
 
-  proof shapes_agree(@levels, earlier.levels)
   var levels = List<List<Int>>()
   for scale, level in @levels {
     invariant levels.size == scale

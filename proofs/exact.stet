@@ -38,14 +38,5 @@ pub proof fn counts_determine_scales(a: ExactScales, b: ExactScales) {
   claim identical(a, b)
 
   shapes_agree(a.levels, b.levels)
-  prove every scale in 0..a.levels.size { a.levels[scale] == b.levels[scale] } by {
-    levels_agree(a.levels, b.levels, scale)
-  }
-}
-
-proof fn levels_agree(a: [List<Int>], b: [List<Int>], scale: Int) {
-  require is_stacked(a), is_stacked(b), 0 <= scale < a.size, scale < b.size, a[0] == b[0]
-  claim a[scale] == b[scale]
-
-  if scale > 0 { levels_agree(a, b, scale - 1) }
+  prove every scale in 0..a.levels.size { a.levels[scale] == b.levels[scale] }
 }

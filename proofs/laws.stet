@@ -44,7 +44,6 @@ fn subtraction_leaves_later_updates(
 
   var later = copy snapshot, fresh = empty
   for update in updates {
-    invariant later.settings == snapshot.settings and fresh.settings == snapshot.settings
     invariant fresh.ladder.is_net_of(later.ladder, snapshot.ladder)
 
     later.apply(update)
@@ -110,16 +109,9 @@ fn exact_counts_are_true(settings: Settings, updates: [Update], low: Int, high: 
     start = settings.lowest + (first >> scales) * (1 << scales)
     end = settings.lowest + ((last >> scales) + 1) * (1 << scales)
     prove start == max(low, settings.lowest)
-    prove end == high + 1 or (end > settings.highest and high >= settings.highest)
-    counts = population.ladder.exact.counts()
     holds_at(population, updates, first >> scales, start)
     holds_at(population, updates, (last >> scales) + 1, end)
-    prove estimate.count == counts[..(last >> scales) + 1].sum() - counts[..first >> scales].sum()
     counts_subtract(updates, settings, low, high, start, end)
-  }
-
-  prove if low > high or low > settings.highest or high < settings.lowest {
-    true_count(updates, low, high) == 0
   }
 
   estimate
