@@ -17,3 +17,12 @@
    so is never wrong.
 5. An estimate is honest: the truth is within its margin about 99 times in 100.
 6. Subtracting an earlier snapshot leaves just the updates that came after it.
+
+## Other rules
+- A range that's backward, or wholly outside the population's, has exactly 0 values. One that's partly
+  outside is cut to fit.
+- A percent has up to six decimal places, and a percentile is never interpolated between two values.
+- A percentile is only called exact if every scale is.
+- `minus` fails if a counter would be more than 2^54 from 0, so that later answers can't overflow.
+- A budget too small to give each hashed scale five counters is refused. One larger than the machine
+  can supply isn't, and runs out of memory if the range is wide enough to use it.
