@@ -3,6 +3,9 @@
 ## Open questions
 - **What is an error estimate?** SPEC.md doesn't say how sure one has to be. Here it's a margin
   that the true answer is within about 99 times in 100.
+- **Should a tiny budget be accepted if its margins can't be honest?** With five counters for each
+  hashed scale, two values can cancel without a trace 1 time in 32, which breaks rule 5. So those
+  budgets are refused.
 - **May a value be removed that isn't there?** It has to be, since the order of updates never
   matters and a hashed scale can't tell. Its count goes below zero until it's inserted.
 - **What is a percentile of a difference?** If some value's count is negative there isn't one. It's
@@ -24,5 +27,5 @@
 - A percent has up to six decimal places, and a percentile is never interpolated between two values.
 - A percentile is only called exact if every scale is.
 - `minus` fails if a counter would be more than 2^54 from 0, so that later answers can't overflow.
-- A budget too small to give each hashed scale five counters is refused. One larger than the machine
+- A budget too small to give each hashed scale ten counters is refused. One larger than the machine
   can supply isn't, and runs out of memory if the range is wide enough to use it.

@@ -28,7 +28,7 @@ demo/main.stet is a longer example.
 
 | Call | What it does |
 |-|-|
-| `Population.new(settings)` | Makes an empty population. By default it takes any Int, in 1 MiB. A budget of 2,600 bytes or more is always accepted, though a small one gives wide margins. |
+| `Population.new(settings)` | Makes an empty population. By default it takes any Int, in 1 MiB. A budget of 5,200 bytes or more is always accepted, though a small one gives wide margins. |
 | `insert(value)`, `remove(value)` | Report a value. They fail if it's outside `lowest` to `highest`. |
 | `size()` | Insertions less removals, exactly. |
 | `rank(value)` | How many values are at or below this one, as an `Estimate { count, margin, is_exact }`. |

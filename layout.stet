@@ -6,6 +6,9 @@
 // How many counters of a hashed scale each update touches. A reading is the median of them.
 pub const rows = 5
 
+// With one column, two pairs cancel in every row 1 time in 32, and no margin could allow for that.
+pub const least_columns = 2
+
 // The finest scales have the most blocks, so it's always those that are hashed.
 pub type HashedScales = Int where 0 <= it <= 63
 
@@ -20,11 +23,12 @@ pub fn scale_count(span: u64) -> Int { span.bit_width() + 1 }
 
 // Goes down from the top, offering each scale an equal share of the counters that are left. A scale
 // that fits is exact, and passes on what it doesn't use. The first that doesn't fit is hashed, as
-// are all below it. Returns none if that leaves less than one column for each of them.
+// are all below it. Returns none if that leaves too few columns for each of them.
 pub fn plan(span: u64, counters: Size) -> Layout? {
-  claim if counters >= rows * scale_count(span) { result is not none }
+  claim if counters >= rows * least_columns * scale_count(span) { result is not none }
   claim if result is some(layout) {
-    layout.hashed_scales < scale_count(span) and (layout.hashed_scales == 0 or layout.columns >= 1)
+    layout.hashed_scales < scale_count(span)
+      and (layout.hashed_scales == 0 or layout.columns >= least_columns)
   }
 
   // The budget is kept.
@@ -51,7 +55,7 @@ pub fn plan(span: u64, counters: Size) -> Layout? {
     share = left / (scale + 1)
     last_block = span >> scale
     if last_block >= u64(share) {
-      if share < rows { return none }
+      if share < rows * least_columns { return none }
       return Layout { hashed_scales: scale + 1, columns: share / rows }
     }
 

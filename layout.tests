@@ -4,9 +4,12 @@ test plan {
   // The scales of 256 values have 1 + 2 + 4 + ... + 256 blocks.
   255, 511             => Layout { hashed_scales: 0, columns: 0 }
   255, 510             => Layout { hashed_scales: 1, columns: 51 }
-  255, 37              => Layout { hashed_scales: 6, columns: 1 }
+  255, 65              => Layout { hashed_scales: 5, columns: 2 }
+  255, 64              => none
+  255, 37              => none
   255, 36              => none
-  u64.max_value(), 325 => Layout { hashed_scales: 62, columns: 1 }
+  u64.max_value(), 650 => Layout { hashed_scales: 61, columns: 2 }
+  u64.max_value(), 325 => none
 }
 
 fn blocks(span: u64, scale: Int) -> i128 { i128(span) / (i128(1) << scale) + 1 }
@@ -17,14 +20,14 @@ test "a layout keeps to its budget, and hashes no scale that fits an equal share
 ) {
   scales = scale_count(span)
   layout = plan(span, counters) else {
-    expect counters < rows * scales
+    expect counters < 2 * rows * scales
     return
   }
 
   var used = i128(layout.hashed_scales * rows * layout.columns)
   for scale in 0..scales {
     if scale < layout.hashed_scales {
-      expect blocks(span, scale) > Int(counters) / scales and layout.columns >= 1
+      expect blocks(span, scale) > Int(counters) / scales and layout.columns >= 2
     } else {
       used += blocks(span, scale)
     }

@@ -41,6 +41,9 @@ test "a value outside the range is refused, and changes nothing" {
 test "settings that can't work are refused" {
   expect Population.new(Settings { lowest: 1, highest: 0 }) fails :lowest_above_highest
   expect Population.new(Settings { memory_bytes: 100 }) fails :too_little_memory
+  for memory_bytes in 0..432 {
+    expect Population.new(Settings { ..small, memory_bytes }) fails :too_little_memory
+  }
 }
 
 test "any range keeps to its budget, with every scale exact that fits an equal share" (
@@ -52,7 +55,7 @@ test "any range keeps to its budget, with every scale exact that fits an equal s
   span = i128(settings.highest) - settings.lowest
   scales = u64(span).bit_width() + 1
   var population = Population.new(settings) catch :too_little_memory {
-    expect memory_bytes < 40 * scales
+    expect memory_bytes < 80 * scales
     return
   }
 
@@ -136,8 +139,8 @@ test "there's no percentile while a removal is waiting for its insertion" {
   expect population.percentile(50).value == 2
 }
 
-// With the small range, these budgets go from five hashed scales to none.
-type Budget = Int where 320 <= it <= 1700
+// With the small range, these budgets go from four hashed scales to none. Less is refused.
+type Budget = Int where 432 <= it <= 1700
 
 fn updated(memory_bytes: Budget, seed: Int, updates: [(Small, Bool)]) -> Population {
   var population = Population.new(Settings { ..small, memory_bytes, seed })
@@ -258,14 +261,14 @@ test "populations with different settings can't be subtracted" {
   other = each(
     Settings { ..small, lowest: -41 },
     Settings { ..small, highest: 61 },
-    Settings { ..small, memory_bytes: 400 },
+    Settings { ..small, memory_bytes: 500 },
     Settings { ..small, seed: 1 },
   )
   expect Population.new(small).minus(Population.new(other)) fails :different_settings
 }
 
 test "the largest counts that subtraction can make are usable, and larger ones are refused" {
-  settings = Settings { memory_bytes: 4096 }
+  settings = Settings { memory_bytes: 5200 }
   empty = Population.new(settings)
   var population = population_of(settings, [12345])
   for _ in 0..54 { population = population.minus(empty.minus(population)) }

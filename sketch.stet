@@ -57,21 +57,29 @@ pub fn Sketch.minus(self, earlier: Sketch) -> Sketch? {
 }
 
 // Estimates the count of a pair's left block less that of its right one.
-pub fn Sketch.lean(self, pair: u64) -> Int { @read(mix(pair +% @key)) }
+pub fn Sketch.lean(self, pair: u64) -> Int { median(@read(mix(pair +% @key))) }
 
 // A sample of the error in `lean`: what the sketch says of a pair that doesn't exist, whose true
 // answer is 0. Each decoy gives another sample.
+//
+// With few columns, two pairs often cancel in most of the rows. Both are then misread, and yet no
+// decoy's median can show it. So a narrow sketch gives the decoy's worst row instead.
 pub fn Sketch.noise(self, pair: u64, decoy: Size) -> Int {
-  @read(mix(mix(pair +% @key) +% u64(decoy)))
+  readings = @read(mix(mix(pair +% @key) +% u64(decoy)))
+  if @columns < narrow_below { farthest_from_zero(readings) } else { median(readings) }
 }
 
-fn Sketch.read(self, hash: u64) -> Int {
+// Two equal pairs cancel in three rows about 10 times in (2 × columns)³, which here is 1 in 400.
+const narrow_below = 8
+
+// What each row says of the pair with this hash.
+fn Sketch.read(self, hash: u64) -> [Int; rows] {
   var readings = [0; rows]
   for row in 0..rows {
     readings[row] = sign(hash, row) * @counters[place(hash, row, @columns)]
   }
 
-  median(readings)
+  readings
 }
 
 type Row = Int where 0 <= it < rows
@@ -108,6 +116,15 @@ fn median(five: [Int; rows]) -> Int {
   a = max(min(five[0], five[1]), min(five[2], five[3]))
   b = min(max(five[0], five[1]), max(five[2], five[3]))
   max(min(a, b), min(max(a, b), five[4]))
+}
+
+fn farthest_from_zero(readings: [Int; rows]) -> Int {
+  var farthest = 0
+  for reading in readings {
+    if reading.abs() > farthest.abs() { farthest = reading }
+  }
+
+  farthest
 }
 
 // What one insertion of a block adds to the counter at this index. It doesn't depend on the

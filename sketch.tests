@@ -2,6 +2,12 @@ test "the median is the third of five in order" (five: [Int; 5]) {
   expect median(five) == five.sorted()[2]
 }
 
+test farthest_from_zero {
+  [0, 0, 0, 0, 0]   => 0
+  [0, 0, 20, 0, 0]  => 20
+  [3, -1, 0, 2, -7] => -7
+}
+
 test "a pair that has the sketch to itself is read exactly" (
   pair: u32,
   key: u64,

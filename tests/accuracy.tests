@@ -134,3 +134,43 @@ test "a percentile is close, and within its bounds 99 times in 100" {
   expect errors < questions * size / 200
   expect widths < questions * size / 20
 }
+
+// Two values of equal weight are the hardest case for a narrow sketch, since they can cancel.
+test "margins and bounds hold with every small budget that's accepted" {
+  set_time_limit(120s)
+  (top, memory_bytes) = each(
+    (7, 100),
+    (15, 200),
+    (31, 400),
+    (63, 700),
+    (63, 800),
+    (63, 860),
+    (100, 320),
+    (100, 432),
+    (1023, 500),
+    (1023, 900),
+    (1023, 1300),
+  )
+  settings = Settings { lowest: 0, highest: top, memory_bytes }
+  _ = Population.new(settings) catch :too_little_memory {
+    expect [100, 320, 500].has(memory_bytes)
+    return
+  }
+
+  trials = 1000
+  var count_misses = 0, percentile_misses = 0
+  for seed in 0..trials {
+    var population = Population.new(Settings { ..settings, seed })
+    for _ in 0..10 {
+      population.insert(2)
+      population.insert(top - 1)
+    }
+
+    estimate = population.count_between(2, 2)
+    count_misses += Int((estimate.count - 10).abs() > estimate.margin)
+    median = population.percentile(50)
+    percentile_misses += Int(not (median.low <= 2 <= median.high))
+  }
+
+  expect count_misses <= trials / 100 and percentile_misses <= trials / 100
+}
