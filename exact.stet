@@ -37,7 +37,12 @@ pub fn ExactScales.new(blocks: Size) -> ExactScales {
 
 pub fn ExactScales.blocks(self) -> Size { @levels[0].size }
 
-pub fn ExactScales.counter_count(self) -> Int { @levels.sum(level => level.size) }
+pub fn ExactScales.counter_count(self) -> Int {
+  claim result == counters_for(@counts().size)
+
+  proof sizes_add_up(@levels, 0)
+  @levels.sum(level => level.size)
+}
 
 pub fn ExactScales.total(self) -> Int {
   claim result == @counts().sum()
@@ -135,6 +140,13 @@ pub fn ExactScales.block_of_rank(self, rank: Int) -> Size {
 
 // The count in each block. Everything else is determined by these.
 pub spec fn ExactScales.counts(self) -> [Int] { @levels[0] }
+
+// The counters that it takes for this many blocks, and for all the scales above them.
+pub spec fn counters_for(blocks: Int) -> Int {
+  decreases max(blocks, 0)
+
+  if blocks <= 1 { 1 } else { blocks + counters_for((blocks + 1) / 2) }
+}
 
 // Each counter of a scale is the sum of the two below it, or of the one that's left at the end.
 spec fn is_above(finer: [Int], coarser: [Int]) -> Bool {

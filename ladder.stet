@@ -9,10 +9,12 @@
 // those steps are repeated on decoys, which have noise of the same kind, and the worst result is
 // the margin.
 
+part proofs/ladder
+
 import random
 import ./counters { Change, is_difference }
 import ./exact { ExactScales, is_changed_at }
-import ./layout { Layout }
+import ./layout { Layout, exact_counters, rows }
 import ./sketch { Sketch }
 
 // The real error is one more sample like these, so it's the largest only 1 time in 100.
@@ -29,7 +31,7 @@ pub type Ladder {
 pub Ladder is Equal
 
 pub fn Ladder.new(span: u64, layout: Layout, seed: Int) -> Ladder {
-  claim result.span == span and result.hashed_scales() == layout.hashed_scales and result.is_blank()
+  claim result.span == span and result.has_layout(layout) and result.is_blank()
 
   var keys = random.new(seed), sketches = List<Sketch>()
   for _ in 0..layout.hashed_scales { sketches.push(Sketch.new(layout.columns, keys.next())) }
@@ -39,6 +41,15 @@ pub fn Ladder.new(span: u64, layout: Layout, seed: Int) -> Ladder {
 pub fn Ladder.hashed_scales(self) -> Int { @sketches.size }
 
 pub fn Ladder.counter_count(self) -> Int {
+  claim every layout: Layout {
+    if @has_layout(layout) {
+      result
+        == exact_counters(@span, layout.hashed_scales)
+          + layout.hashed_scales * rows * layout.columns
+    }
+  }
+
+  proof exact_counters_agree(@span, @sketches.size)
   @exact.counter_count() + @sketches.sum(sketch => sketch.counter_count())
 }
 
@@ -218,6 +229,11 @@ fn pair_of(offset: u64, scale: Int) -> u64 { offset >> (scale + 1) }
 // leave a half to round. Scales take turns to round it up and down, or every rank would come out
 // low.
 fn left_half(scale: Size, count: Int, lean: Int) -> Int { (count + lean + scale % 2) >> 1 }
+
+pub spec fn Ladder.has_layout(self, layout: Layout) -> Bool {
+  @sketches.size == layout.hashed_scales
+    and every sketch in @sketches { sketch.columns == layout.columns }
+}
 
 pub spec fn Ladder.is_blank(self) -> Bool {
   (every count in @exact.counts() { count == 0 })

@@ -65,12 +65,12 @@ pub fn plan(span: u64, counters: Size) -> Layout? {
   Layout { hashed_scales: 0, columns: 0 }
 }
 
-spec fn block_count(span: u64, scale: Int) -> Int {
+pub spec fn block_count(span: u64, scale: Int) -> Int {
   if 0 <= scale < 64 { (span >> scale) + 1 } else { 1 }
 }
 
 // The counters that it takes to count this scale exactly, and all those above it.
-spec fn exact_counters(span: u64, finest: Int) -> Int {
+pub spec fn exact_counters(span: u64, finest: Int) -> Int {
   if finest >= span.bit_width() { return 1 }
   block_count(span, finest) + exact_counters(span, finest + 1)
 }

@@ -104,6 +104,8 @@ SubtractionError is Shown {
 // A copy of a Population is a snapshot of it.
 pub type Population { pub readonly settings: Settings, ladder: Ladder }
   claim @ladder.span == @settings.highest - @settings.lowest
+  claim layout.plan(@ladder.span, @settings.memory_bytes / counter_bytes) is some(plan)
+    and @ladder.has_layout(plan)
 
 pub Population is Equal
 
@@ -111,6 +113,8 @@ const counter_bytes = 8
 
 pub fn Population.new(settings: Settings = Settings {}) -> Population fails SettingsError {
   claim if succeeds { result.settings == settings and result.ladder.is_blank() }
+  claim (fails :lowest_above_highest) == (settings.lowest > settings.highest)
+  claim if settings.lowest <= settings.highest and settings.memory_bytes >= 5200 { succeeds }
 
   if settings.lowest > settings.highest { fail :lowest_above_highest }
 
@@ -120,11 +124,27 @@ pub fn Population.new(settings: Settings = Settings {}) -> Population fails Sett
 }
 
 // The bytes that the counters take, which never changes. It's at most `memory_bytes`.
-pub fn Population.bytes_used(self) -> Int { @ladder.counter_count() * counter_bytes }
+pub fn Population.bytes_used(self) -> Int {
+  claim result == 8 * @ladder.counter_count() and result <= @settings.memory_bytes
+
+  @ladder.counter_count() * counter_bytes
+}
 
 // The size of the smallest blocks that are counted exactly, which is a power of two. The blocks
 // start from the lowest value in the settings, and any range that's made of whole ones is exact.
-pub fn Population.exact_block_size(self) -> u64 { u64(1) << @ladder.hashed_scales() }
+pub fn Population.exact_block_size(self) -> u64 {
+  claim result == 1 << @ladder.hashed_scales()
+
+  // A scale is exact if its counters fit in an equal share of the memory.
+  spec span = @settings.highest - @settings.lowest
+  claim every scale in 0..64 {
+    if 8 * ((span >> scale) + 1) <= @settings.memory_bytes / (u64(span).bit_width() + 1) {
+      result <= 1 << scale
+    }
+  }
+
+  u64(1) << @ladder.hashed_scales()
+}
 
 // Reports that a value has entered. If this fails, nothing has changed.
 pub fn Population.insert(edit self, value: Int) fails OutOfRange { @update(value, 1) }

@@ -10,8 +10,8 @@ import ./counters { Change, difference, is_difference }
 import ./layout { rows }
 
 pub type Sketch {
-  key: u64,
-  columns: Size,
+  pub readonly key: u64,
+  pub readonly columns: Size,
   // The counters are stored a column at a time.
   counters: List<Int>,
 } where columns >= 1 and counters.size == columns * rows
@@ -20,7 +20,7 @@ pub Sketch is Equal
 
 pub fn Sketch.new(columns: Size, key: u64) -> Sketch {
   require columns >= 1
-  claim result.is_blank()
+  claim result.columns == columns and result.key == key and result.is_blank()
 
   Sketch { key, columns, counters: List.filled(columns * rows, 0) }
 }

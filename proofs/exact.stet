@@ -33,6 +33,14 @@ proof fn shapes_agree(a: [List<Int>], b: [List<Int>]) {
   prove every scale in 0..min(a.size, b.size) { a[scale].size == b[scale].size }
 }
 
+proof fn sizes_add_up(levels: [List<Int>], scale: Int) {
+  require is_stacked(levels), 0 <= scale < levels.size, levels[levels.size - 1].size == 1
+  decreases levels.size - scale
+  claim levels[scale..].sum(level => level.size) == counters_for(levels[scale].size)
+
+  if scale + 1 < levels.size { sizes_add_up(levels, scale + 1) }
+}
+
 pub proof fn counts_determine_scales(a: ExactScales, b: ExactScales) {
   require a.counts() == b.counts()
   claim identical(a, b)
