@@ -11,8 +11,7 @@ pub const largest = 1 << 54
 pub fn difference(later: [Int], earlier: [Int]) -> List<Int>? {
   require later.size == earlier.size
   claim if result is some(net) { is_difference(later, earlier, net) }
-  claim (result is none)
-    == any at in 0..later.size { not (-largest <= later[at] - earlier[at] <= largest) }
+  claim (result is not none) == are_within(later, earlier, largest)
 
   var counters = List<Int>()
   for at, count in later {
@@ -28,4 +27,10 @@ pub spec fn is_difference(later: [Int], earlier: [Int], net: [Int]) -> Bool {
   later.size == net.size
     and earlier.size == net.size
     and every at in 0..net.size { net[at] == later[at] - earlier[at] }
+}
+
+// Whether each counter is at most this far from its partner.
+pub spec fn are_within(these: [Int], those: [Int], distance: Int) -> Bool {
+  these.size == those.size
+    and every at in 0..these.size { -distance <= these[at] - those[at] <= distance }
 }

@@ -4,7 +4,7 @@
 
 part proofs/exact
 
-import ./counters { Change, difference, is_difference }
+import ./counters { Change, are_within, difference, is_difference, largest }
 
 pub type ExactScales {
   // The finest scale is first, and the last has a single counter.
@@ -60,6 +60,7 @@ pub fn ExactScales.count_in(self, block: Size) -> Int {
 pub fn ExactScales.add(edit self, block: Size, change: Change) {
   require block < @blocks()
   claim is_changed_at((old self).counts(), @counts(), block, change)
+  claim @is_within(old self, 1)
 
   before = @levels[0][block]
   @negative_blocks += Int(before + change < 0) - Int(before < 0)
@@ -81,10 +82,13 @@ pub fn ExactScales.add(edit self, block: Size, change: Change) {
 pub fn ExactScales.minus(self, earlier: ExactScales) -> ExactScales? {
   require @blocks() == earlier.blocks()
   claim if result is some(net) { is_difference(@counts(), earlier.counts(), net.counts()) }
+  claim (result is not none) == @is_within(earlier, largest)
 
+  proof shapes_agree(@levels, earlier.levels)
   var levels = List<List<Int>>()
   for scale, level in @levels {
     invariant levels.size == scale
+    invariant every k in 0..scale { are_within(@levels[k], earlier.levels[k], largest) }
     invariant every k in 0..scale { is_difference(@levels[k], earlier.levels[k], levels[k]) }
 
     levels.push(try difference(level, earlier.levels[scale]))
@@ -140,6 +144,11 @@ pub fn ExactScales.block_of_rank(self, rank: Int) -> Size {
 
 // The count in each block. Everything else is determined by these.
 pub spec fn ExactScales.counts(self) -> [Int] { @levels[0] }
+
+pub spec fn ExactScales.is_within(self, other: ExactScales, distance: Int) -> Bool {
+  @levels.size == other.levels.size
+    and every scale, level in @levels { are_within(level, other.levels[scale], distance) }
+}
 
 // The counters that it takes for this many blocks, and for all the scales above them.
 pub spec fn counters_for(blocks: Int) -> Int {

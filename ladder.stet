@@ -12,7 +12,7 @@
 part proofs/ladder
 
 import random
-import ./counters { Change, is_difference }
+import ./counters { Change, is_difference, largest }
 import ./exact { ExactScales, is_changed_at }
 import ./layout { Layout, exact_counters, rows }
 import ./sketch { Sketch }
@@ -31,11 +31,22 @@ pub type Ladder {
 pub Ladder is Equal
 
 pub fn Ladder.new(span: u64, layout: Layout, seed: Int) -> Ladder {
-  claim result.span == span and result.has_layout(layout) and result.is_blank()
+  claim result.span == span and result.has_layout(layout) and result.has_seed(seed)
+  claim result.is_blank()
 
-  var keys = random.new(seed), sketches = List<Sketch>()
-  for _ in 0..layout.hashed_scales { sketches.push(Sketch.new(layout.columns, keys.next())) }
+  var sketches = List<Sketch>()
+  for scale in 0..layout.hashed_scales {
+    sketches.push(Sketch.new(layout.columns, key_for(seed, scale)))
+  }
+
   Ladder { span, exact: ExactScales.new(Int(span >> layout.hashed_scales) + 1), sketches }
+}
+
+// The key of a scale's hash functions, which depends on nothing else.
+fn key_for(seed: Int, scale: Int) -> u64 {
+  var keys = random.new(seed)
+  for _ in 0..scale { _ = keys.next() }
+  keys.next()
 }
 
 pub fn Ladder.hashed_scales(self) -> Int { @sketches.size }
@@ -62,7 +73,7 @@ pub fn Ladder.is_like(self, other: Ladder) -> Bool {
 
 pub fn Ladder.add(edit self, offset: u64, change: Change) {
   require offset <= @span
-  claim @is_updated(old self, offset, change)
+  claim @is_updated(old self, offset, change) and @is_within(old self, 1)
 
   @exact.add(@block_of(offset), change)
   for scale, edit sketch in @sketches { sketch.add(offset >> scale, change) }
@@ -72,6 +83,7 @@ pub fn Ladder.add(edit self, offset: u64, change: Change) {
 pub fn Ladder.minus(self, earlier: Ladder) -> Ladder? {
   require @is_like(earlier)
   claim if result is some(net) { net.is_net_of(self, earlier) }
+  claim (result is not none) == @is_within(earlier, largest)
 
   var sketches = List<Sketch>()
   for scale, sketch in @sketches { sketches.push(try sketch.minus(earlier.sketches[scale])) }
@@ -233,6 +245,19 @@ fn left_half(scale: Size, count: Int, lean: Int) -> Int { (count + lean + scale 
 pub spec fn Ladder.has_layout(self, layout: Layout) -> Bool {
   @sketches.size == layout.hashed_scales
     and every sketch in @sketches { sketch.columns == layout.columns }
+}
+
+pub spec fn Ladder.has_seed(self, seed: Int) -> Bool {
+  every scale, sketch in @sketches { sketch.key == key_for(seed, scale) }
+}
+
+// Whether each counter is at most this far from the other ladder's.
+pub spec fn Ladder.is_within(self, other: Ladder, distance: Int) -> Bool {
+  opaque
+
+  @exact.is_within(other.exact, distance)
+    and @sketches.size == other.sketches.size
+    and every scale, sketch in @sketches { sketch.is_within(other.sketches[scale], distance) }
 }
 
 pub spec fn Ladder.is_blank(self) -> Bool {

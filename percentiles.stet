@@ -106,6 +106,7 @@ pub type Population { pub readonly settings: Settings, ladder: Ladder }
   claim @ladder.span == @settings.highest - @settings.lowest
   claim layout.plan(@ladder.span, @settings.memory_bytes / counter_bytes) is some(plan)
     and @ladder.has_layout(plan)
+  claim @ladder.has_seed(@settings.seed)
 
 pub Population is Equal
 
@@ -168,6 +169,9 @@ pub fn Population.minus(self, earlier: Population) -> Population fails Subtracti
   claim if succeeds {
     result.settings == @settings and result.ladder.is_net_of(@ladder, earlier.ladder)
   }
+
+  claim (fails :different_settings) == (@settings != earlier.settings)
+  claim succeeds == (@settings == earlier.settings and @ladder.is_within(earlier.ladder, 1 << 54))
 
   if @settings != earlier.settings { fail :different_settings }
 
@@ -257,4 +261,5 @@ spec fn Population.is_updated(self, before: Population, value: Int, change: Chan
   @settings == before.settings
     and @settings.lowest <= value
     and @ladder.is_updated(before.ladder, @settings.offset_of(value), change)
+    and @ladder.is_within(before.ladder, 1)
 }

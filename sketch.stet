@@ -6,7 +6,7 @@
 // pair leans to the left, and since the scale above gives their sum, that's enough to count both.
 // Where values are spread evenly the halves nearly cancel, and add very little noise to the others.
 
-import ./counters { Change, difference, is_difference }
+import ./counters { Change, are_within, difference, is_difference, largest }
 import ./layout { rows }
 
 pub type Sketch {
@@ -33,7 +33,7 @@ pub fn Sketch.is_like(self, other: Sketch) -> Bool {
 }
 
 pub fn Sketch.add(edit self, block: u64, change: Change) {
-  claim @is_updated(old self, block, change)
+  claim @is_updated(old self, block, change) and @is_within(old self, 1)
 
   hash = mix((block / 2) +% @key)
   lean = if block % 2 == 0 { change } else { -change }
@@ -52,6 +52,7 @@ pub fn Sketch.add(edit self, block: u64, change: Change) {
 pub fn Sketch.minus(self, earlier: Sketch) -> Sketch? {
   require @is_like(earlier)
   claim if result is some(net) { net.is_net_of(self, earlier) }
+  claim (result is not none) == @is_within(earlier, largest)
 
   Sketch { key: @key, columns: @columns, counters: try difference(@counters, earlier.counters) }
 }
@@ -143,6 +144,10 @@ pub spec fn Sketch.is_updated(self, before: Sketch, block: u64, change: Change) 
   @is_like(before) and every at in 0..@counters.size {
     @counters[at] == before.counters[at] + change * weight(@key, @columns, block, at)
   }
+}
+
+pub spec fn Sketch.is_within(self, other: Sketch, distance: Int) -> Bool {
+  are_within(@counters, other.counters, distance)
 }
 
 pub spec fn Sketch.is_net_of(self, later: Sketch, earlier: Sketch) -> Bool {

@@ -7,7 +7,14 @@ import ../exact { counts_determine_scales }
 
 data Update { value: Int, is_insertion: Bool }
 
+spec fn Update.change(self) -> Change {
+  if @is_insertion { 1 } else { -1 }
+}
+
 fn Population.apply(edit self, update: Update) {
+  claim fails == (update.value < @settings.lowest or update.value > @settings.highest)
+  claim if succeeds { @is_updated(old self, update.value, update.change()) }
+
   if update.is_insertion { @insert(update.value) } else { @remove(update.value) }
 }
 
@@ -32,19 +39,20 @@ fn order_does_not_matter(edit one: Population, edit other: Population, a: Update
   proof counts_determine_scales(one.ladder.exact, other.ladder.exact)
 }
 
-// Subtracting a snapshot gives the population that started empty and had just the later updates.
-fn subtraction_leaves_later_updates(
-  snapshot: Population,
-  take empty: Population,
-  updates: [Update],
-) -> Bool {
-  proved require empty.settings == snapshot.settings and empty.ladder.is_like(snapshot.ladder)
-  proved require empty.ladder.is_blank()
+// A snapshot can be subtracted after any updates, and that gives just what a new population with
+// the same settings would hold after them.
+fn subtraction_leaves_later_updates(snapshot: Population, updates: [Update]) -> Bool {
+  claim succeeds == every update in updates {
+    snapshot.settings.lowest <= update.value <= snapshot.settings.highest
+  }
+
   claim if succeeds { result }
 
-  var later = copy snapshot, fresh = empty
-  for update in updates {
+  var later = copy snapshot, fresh = Population.new(snapshot.settings)
+  for done, update in updates {
+    invariant later.settings == snapshot.settings and fresh.settings == snapshot.settings
     invariant fresh.ladder.is_net_of(later.ladder, snapshot.ladder)
+    invariant later.ladder.is_within(snapshot.ladder, done)
 
     later.apply(update)
     fresh.apply(update)
