@@ -3,19 +3,38 @@
 // Whether an update is a removal or an insertion.
 pub type Change = Int where it == -1 or it == 1
 
-// Updates would take decades to get a counter this far from 0, but each subtraction can double one.
-// Stopping here leaves room to add up a counter from every scale without overflow.
+// No counter is further from 0 than this. That leaves room to add up a counter from every scale,
+// and to subtract two such sums, without overflow.
+pub const ceiling = 1 << 55
+
+pub type Counter = Int where -ceiling <= it <= ceiling
+
+// Each subtraction can double a counter, so they stop here. It then takes over 2^54 updates to pass
+// the ceiling, which is more than fifty years at ten million a second.
 pub const largest = 1 << 54
 
+// Whether a number is no further from 0 than a sum of this many counters can be.
+pub spec fn is_sum_of(number: Int, counters: Int) -> Bool {
+  -counters * ceiling <= number <= counters * ceiling
+}
+
+pub inline fn changed(counter: Counter, change: Change) -> Counter {
+  claim result == counter + change
+
+  Counter.of(counter + change) else counter_is_full()
+}
+
+pub fn counter_is_full() -> never { panic("a counter can't be more than 2^55 from 0") }
+
 // Subtracts each counter from its partner. Returns none if a result would be too large.
-pub fn difference(later: [Int], earlier: [Int]) -> List<Int>? {
+pub fn difference(later: [Counter], earlier: [Counter]) -> List<Counter>? {
   require later.size == earlier.size
   claim if result is some(net) { is_difference(later, earlier, net) }
   claim (result is not none) == are_within(later, earlier, largest)
 
-  var counters = List<Int>()
+  var counters = List<Counter>()
   for at, count in later {
-    net = try count.checked_sub(earlier[at])
+    net = count - earlier[at]
     if net < -largest or net > largest { return none }
     counters.push(net)
   }

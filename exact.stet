@@ -4,15 +4,17 @@
 
 part proofs/exact
 
-import ./counters { Change, are_within, difference, is_difference, largest }
+import ./counters {
+  Change, Counter, are_within, changed, difference, is_difference, is_sum_of, largest,
+}
 
 pub type ExactScales {
   // The finest scale is first, and the last has a single counter.
-  levels: List<List<Int>>,
+  levels: List<List<Counter>>,
   // How many blocks have had more removals than insertions.
   pub readonly negative_blocks: Size = 0,
 }
-  claim @levels.size >= 1 and @levels[@levels.size - 1].size == 1
+  claim 1 <= @levels.size <= 57 and @levels[@levels.size - 1].size == 1
   claim is_stacked(@levels)
   claim @negative_blocks == @levels[0].count(count => count < 0)
 
@@ -22,8 +24,9 @@ pub fn ExactScales.new(blocks: Size) -> ExactScales {
   require blocks >= 1
   claim result.counts().size == blocks and every count in result.counts() { count == 0 }
 
-  var levels: List<List<Int>> = [List.filled(blocks, 0)], size = blocks
+  var levels: List<List<Counter>> = [List.filled(blocks, 0)], size = blocks
   while size > 1 {
+    invariant levels.size <= 57 and size <= 1 << (57 - levels.size)
     invariant every level in levels {
       every count in level { count == 0 }
     }
@@ -38,20 +41,20 @@ pub fn ExactScales.new(blocks: Size) -> ExactScales {
 pub fn ExactScales.blocks(self) -> Size { @levels[0].size }
 
 pub fn ExactScales.counter_count(self) -> Int {
-  claim result == counters_for(@counts().size)
+  claim result == counters_for(@counts().size) and 0 <= result <= 57 << 56
 
   proof sizes_add_up(@levels, 0)
   @levels.sum(level => level.size)
 }
 
-pub fn ExactScales.total(self) -> Int {
+pub fn ExactScales.total(self) -> Counter {
   claim result == @counts().sum()
 
   proof totals_agree(@levels, @levels.size - 1)
   @levels[@levels.size - 1][0]
 }
 
-pub fn ExactScales.count_in(self, block: Size) -> Int {
+pub fn ExactScales.count_in(self, block: Size) -> Counter {
   require block < @blocks()
 
   @levels[0][block]
@@ -73,7 +76,8 @@ pub fn ExactScales.add(edit self, block: Size, change: Change) {
       is_changed_at((old @levels)[k], @levels[k], ancestor(block, k), change)
     }
 
-    @levels[scale][at] += change
+    edit counter = @levels[scale][at]
+    counter = changed(counter, change)
     at /= 2
   }
 }
@@ -85,7 +89,7 @@ pub fn ExactScales.minus(self, earlier: ExactScales) -> ExactScales? {
   claim (result is not none) == @is_within(earlier, largest)
 
   proof shapes_agree(@levels, earlier.levels)
-  var levels = List<List<Int>>()
+  var levels = List<List<Counter>>()
   for scale, level in @levels {
     invariant levels.size == scale
     invariant every k in 0..scale { are_within(@levels[k], earlier.levels[k], largest) }
@@ -101,10 +105,11 @@ pub fn ExactScales.minus(self, earlier: ExactScales) -> ExactScales? {
 // The count of all the blocks before this one, which takes at most one counter from each scale.
 pub fn ExactScales.count_before(self, block: Size) -> Int {
   require block < @blocks()
-  claim result == @counts()[..block].sum()
+  claim result == @counts()[..block].sum() and is_sum_of(result, 57)
 
   var count = 0, at = block
   for scale, level in @levels {
+    invariant is_sum_of(count, scale)
     invariant if scale < @levels.size {
       at < @levels[scale].size and count + @levels[scale][..at].sum() == @counts()[..block].sum()
     } else {

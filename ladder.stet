@@ -12,13 +12,15 @@
 part proofs/ladder
 
 import random
-import ./counters { Change, is_difference, largest }
+import ./counters { Change, Counter, is_difference, is_sum_of, largest }
 import ./exact { ExactScales, is_changed_at }
 import ./layout { Layout, exact_counters, rows }
 import ./sketch { Sketch }
 
 // The real error is one more sample like these, so it's the largest only 1 time in 100.
 const decoys = 99
+
+type HashedScale = Int where 0 <= it < 63
 
 pub type Ladder {
   pub readonly span: u64,
@@ -31,6 +33,7 @@ pub type Ladder {
 pub Ladder is Equal
 
 pub fn Ladder.new(span: u64, layout: Layout, seed: Int) -> Ladder {
+  require span >> layout.hashed_scales < 1 << 56
   claim result.span == span and result.has_layout(layout) and result.has_seed(seed)
   claim result.is_blank()
 
@@ -65,10 +68,10 @@ pub fn Ladder.counter_count(self) -> Int {
 }
 
 // Whether two ladders put each offset in the same counters.
-pub fn Ladder.is_like(self, other: Ladder) -> Bool {
+pub spec fn Ladder.is_like(self, other: Ladder) -> Bool {
   @span == other.span
     and @sketches.size == other.sketches.size
-    and @sketches.size.all_below(scale => @sketches[scale].is_like(other.sketches[scale]))
+    and every scale, sketch in @sketches { sketch.is_like(other.sketches[scale]) }
 }
 
 pub fn Ladder.add(edit self, offset: u64, change: Change) {
@@ -81,7 +84,7 @@ pub fn Ladder.add(edit self, offset: u64, change: Change) {
 
 // Returns none if a counter would be too large.
 pub fn Ladder.minus(self, earlier: Ladder) -> Ladder? {
-  require @is_like(earlier)
+  proved require @is_like(earlier)
   claim if result is some(net) { net.is_net_of(self, earlier) }
   claim (result is not none) == @is_within(earlier, largest)
 
@@ -131,9 +134,9 @@ pub data Bracket { low: u64, estimate: u64, high: u64 }
 // the exact block that holds it.
 pub fn Ladder.find_rank(self, rank: Int) -> Bracket {
   require 1 <= rank <= @exact.total()
+  claim result.low <= @span and result.estimate <= @span and result.high <= @span
   claim if @hashed_scales() == 0 {
-    result.estimate <= @span
-      and result.low == result.estimate
+    result.low == result.estimate
       and result.high == result.estimate
       and @exact.counts()[..result.estimate].sum() < rank
       and rank <= @exact.counts()[..result.estimate + 1].sum()
@@ -154,8 +157,15 @@ pub fn Ladder.find_rank(self, rank: Int) -> Bracket {
 
 // Finds a rank within an exact block by halving it. A rank that's too low or high goes to one end.
 fn Ladder.search(self, block: Size, rank: Int) -> u64 {
+  require block < @exact.blocks()
+  proved require is_sum_of(rank, 121)
+  claim result <= @span and result >> @sketches.size == block
+
   var offset = u64(block) << @sketches.size, count = @exact.count_in(block), remaining = rank
   for scale in reverse 0..@sketches.size {
+    invariant offset <= @span and offset >> @sketches.size == block
+    invariant is_sum_of(remaining, 121 + @sketches.size - scale)
+
     middle = offset | (u64(1) << scale)
     if middle > @span { continue }
 
@@ -175,10 +185,14 @@ fn Ladder.search(self, block: Size, rank: Int) -> u64 {
 // How far out the worst count in a search may be. The way to the true value isn't known, so this
 // turns left and right alternately, which is the way on which errors build up the most.
 fn Ladder.search_margin(self) -> Int {
+  claim result >= 0 and is_sum_of(result, 63)
+
   var margin = 0
   for decoy in 0..decoys {
-    var below = 0, count = 0
+    var below = 0, count: Counter = 0
     for scale, sketch in reverse @sketches {
+      invariant is_sum_of(below, @sketches.size - scale) and is_sum_of(margin, 63)
+
       left = left_half(scale, count, sketch.noise(0, decoy))
       margin = max(margin, (below + left).abs())
       if scale % 2 == 0 {
@@ -194,6 +208,8 @@ fn Ladder.search_margin(self) -> Int {
 }
 
 fn Ladder.count_below(self, offset: u64) -> Int {
+  require offset <= @span
+  claim is_sum_of(result, 57 + 63)
   claim if @starts_block(offset) { result == @exact.counts()[..@block_of(offset)].sum() }
 
   block = @block_of(offset)
@@ -202,15 +218,21 @@ fn Ladder.count_below(self, offset: u64) -> Int {
 }
 
 fn Ladder.noise_below(self, offset: u64, decoy: Size) -> Int {
+  claim is_sum_of(result, 63)
+
   @part_below(offset, 0, (sketch, pair) => sketch.noise(pair, decoy))
 }
 
 // How much of the count of the exact block that holds this offset lies below it.
-fn Ladder.part_below(self, offset: u64, whole: Int, lean: fn(Sketch, u64) -> Int) -> Int {
+fn Ladder.part_below(self, offset: u64, whole: Counter, lean: fn(Sketch, u64) -> Counter) -> Int {
+  claim is_sum_of(result, 63)
+
   var below = 0, count = whole
 
   // Once the offset is the start of the current block, the finer scales have nothing to add.
   for scale in reverse min(offset.trailing_zeros(), @sketches.size)..@sketches.size {
+    invariant is_sum_of(below, @sketches.size - scale)
+
     // A right half that's past the end is known to be empty.
     if ((offset >> scale) | 1) << scale > @span { continue }
 
@@ -227,7 +249,12 @@ fn Ladder.part_below(self, offset: u64, whole: Int, lean: fn(Sketch, u64) -> Int
 }
 
 // The block of the finest exact scale that holds this offset.
-fn Ladder.block_of(self, offset: u64) -> Size { Int(offset >> @sketches.size) }
+fn Ladder.block_of(self, offset: u64) -> Size {
+  require offset <= @span
+  claim result == offset >> @sketches.size and result < @exact.counts().size
+
+  Int(offset >> @sketches.size)
+}
 
 fn Ladder.starts_block(self, offset: u64) -> Bool {
   claim result == (offset % (1 << @sketches.size) == 0)
@@ -235,12 +262,17 @@ fn Ladder.starts_block(self, offset: u64) -> Bool {
   offset.trailing_zeros() >= @sketches.size
 }
 
-fn pair_of(offset: u64, scale: Int) -> u64 { offset >> (scale + 1) }
+fn pair_of(offset: u64, scale: HashedScale) -> u64 { offset >> (scale + 1) }
 
 // The count of a pair's left block, from the sum of the two and their difference. Only noise can
 // leave a half to round. Scales take turns to round it up and down, or every rank would come out
 // low.
-fn left_half(scale: Size, count: Int, lean: Int) -> Int { (count + lean + scale % 2) >> 1 }
+fn left_half(scale: HashedScale, count: Counter, lean: Counter) -> Counter {
+  // What's left for the right half is no larger than a counter either.
+  claim is_sum_of(count - result, 1)
+
+  (count + lean + scale % 2) >> 1
+}
 
 pub spec fn Ladder.has_layout(self, layout: Layout) -> Bool {
   @sketches.size == layout.hashed_scales

@@ -11,7 +11,7 @@ fn noisy_ladder(span: Span, hashed_scales: Scales, seed: Int) -> Ladder {
 
 // The plain version of the descent: the count of every offset, found by splitting every block.
 fn plain_counts(ladder: Ladder) -> List<Int> {
-  var counts = List.filled_by(ladder.exact.blocks(), block => ladder.exact.count_in(block))
+  var counts = List.filled_by(ladder.exact.blocks(), block => Int(ladder.exact.count_in(block)))
   for scale in reverse 0..ladder.sketches.size {
     var halves = List<Int>()
     for pair, count in counts {

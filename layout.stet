@@ -16,7 +16,7 @@ pub data Layout {
   hashed_scales: HashedScales,
   // How many counters each row of a hashed scale has.
   columns: Size,
-}
+} where hashed_scales == 0 or columns >= least_columns
 
 // The number of scales, from single values up to the one block.
 pub fn scale_count(span: u64) -> Int { span.bit_width() + 1 }
@@ -27,8 +27,7 @@ pub fn scale_count(span: u64) -> Int { span.bit_width() + 1 }
 pub fn plan(span: u64, counters: Size) -> Layout? {
   claim if counters >= rows * least_columns * scale_count(span) { result is not none }
   claim if result is some(layout) {
-    layout.hashed_scales < scale_count(span)
-      and (layout.hashed_scales == 0 or layout.columns >= least_columns)
+    layout.hashed_scales < scale_count(span) and span >> layout.hashed_scales < counters
   }
 
   // The budget is kept.

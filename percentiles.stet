@@ -3,9 +3,13 @@
 
 pub module
 
+// The one panic is for a counter that's passed its ceiling, which would take decades of updates.
+must only panic explicitly
+must terminate
+
 part proofs/laws
 
-import ./counters { Change }
+import ./counters { Change, counter_is_full }
 import ./ladder { Ladder }
 import ./layout
 
@@ -113,6 +117,7 @@ pub Population is Equal
 const counter_bytes = 8
 
 pub fn Population.new(settings: Settings = Settings {}) -> Population fails SettingsError {
+  claim never panics
   claim if succeeds { result.settings == settings and result.ladder.is_blank() }
   claim (fails :lowest_above_highest) == (settings.lowest > settings.highest)
   claim if settings.lowest <= settings.highest and settings.memory_bytes >= 5200 { succeeds }
@@ -126,6 +131,7 @@ pub fn Population.new(settings: Settings = Settings {}) -> Population fails Sett
 
 // The bytes that the counters take, which never changes. It's at most `memory_bytes`.
 pub fn Population.bytes_used(self) -> Int {
+  claim never panics
   claim result == 8 * @ladder.counter_count() and result <= @settings.memory_bytes
 
   @ladder.counter_count() * counter_bytes
@@ -134,6 +140,7 @@ pub fn Population.bytes_used(self) -> Int {
 // The size of the smallest blocks that are counted exactly, which is a power of two. The blocks
 // start from the lowest value in the settings, and any range that's made of whole ones is exact.
 pub fn Population.exact_block_size(self) -> u64 {
+  claim never panics
   claim result == 1 << @ladder.hashed_scales()
 
   // A scale is exact if its counters fit in an equal share of the memory.
@@ -148,11 +155,19 @@ pub fn Population.exact_block_size(self) -> u64 {
 }
 
 // Reports that a value has entered. If this fails, nothing has changed.
-pub fn Population.insert(edit self, value: Int) fails OutOfRange { @update(value, 1) }
+pub fn Population.insert(edit self, value: Int) fails OutOfRange {
+  claim never panics except [counter_is_full]
+
+  @update(value, 1)
+}
 
 // Reports that a value has left. If this fails, nothing has changed. A value that isn't there can
 // be removed, and then counts as -1 until it's inserted.
-pub fn Population.remove(edit self, value: Int) fails OutOfRange { @update(value, -1) }
+pub fn Population.remove(edit self, value: Int) fails OutOfRange {
+  claim never panics except [counter_is_full]
+
+  @update(value, -1)
+}
 
 fn Population.update(edit self, value: Int, change: Change) fails OutOfRange {
   claim fails == (value < @settings.lowest or value > @settings.highest)
@@ -166,6 +181,7 @@ fn Population.update(edit self, value: Int, change: Change) fails OutOfRange {
 // The population that holds just the updates made since an earlier snapshot. Its counts are net
 // changes, and so may be negative. Any two populations with the same settings can be subtracted.
 pub fn Population.minus(self, earlier: Population) -> Population fails SubtractionError {
+  claim never panics
   claim if succeeds {
     result.settings == @settings and result.ladder.is_net_of(@ladder, earlier.ladder)
   }
@@ -180,14 +196,24 @@ pub fn Population.minus(self, earlier: Population) -> Population fails Subtracti
 }
 
 // The number of insertions less the number of removals. It's always exact.
-pub fn Population.size(self) -> Int { @ladder.exact.total() }
+pub fn Population.size(self) -> Int {
+  claim never panics
+
+  @ladder.exact.total()
+}
 
 // How many values are less than or equal to this one.
-pub fn Population.rank(self, value: Int) -> Estimate { @count_between(Int.min_value(), value) }
+pub fn Population.rank(self, value: Int) -> Estimate {
+  claim never panics
+
+  @count_between(Int.min_value(), value)
+}
 
 // How many values are from low to high, including both. The range may be empty, and may reach
 // outside the one in the settings.
 pub fn Population.count_between(self, low: Int, high: Int) -> Estimate {
+  claim never panics
+
   // A range is exact if it starts and ends at the edges of exact blocks, or of the whole range.
   claim if (low <= @settings.lowest or (low - @settings.lowest) % @exact_block_size() == 0)
       and (high >= @settings.highest or (high + 1 - @settings.lowest) % @exact_block_size() == 0) {
@@ -215,6 +241,7 @@ pub fn Population.count_between(self, low: Int, high: Int) -> Estimate {
 // Careful: this only has a meaning if no value's count is negative. It fails if the exact scales
 // show one, but can't see one that's outweighed by others in the same exact block.
 pub fn Population.percentile(self, percent: Percent) -> Percentile fails NoPercentile {
+  claim never panics
   spec counts = @ladder.exact.counts()
   claim fails == (counts.sum() == 0 or any count in counts { count < 0 })
   claim if succeeds { result.is_exact == (@exact_block_size() == 1) }
@@ -248,7 +275,11 @@ fn nearest_rank(percent: Percent, size: Int) -> Int {
   max(1, Int((i128(size) * percent.units + whole.units - 1) / whole.units))
 }
 
-fn Settings.value_at(self, offset: u64) -> Int { Int(i128(offset) + @lowest) }
+fn Settings.value_at(self, offset: u64) -> Int {
+  require i128(offset) + @lowest <= @highest
+
+  Int(i128(offset) + @lowest)
+}
 
 fn Settings.offset_of(self, value: Int) -> u64 {
   require value >= @lowest

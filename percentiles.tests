@@ -275,4 +275,50 @@ test "the largest counts that subtraction can make are usable, and larger ones a
   expect population.size() == 1 << 54 and population.rank(12345).count == 1 << 54
   expect population.percentile(99.9).value == 12345
   expect population.minus(empty.minus(population)) fails :too_large
+
+  // Updates can go on past that, in either direction, though subtraction can't.
+  var negated = empty.minus(population)
+  population.insert(12345)
+  negated.remove(12345)
+  expect population.rank(12345).count == (1 << 54) + 1
+  expect negated.rank(12345).count == -(1 << 54) - 1
+  expect population.minus(empty) fails :too_large
+  expect negated.minus(empty) fails :too_large
+}
+
+test "the largest counts of both signs can be asked about and updated" {
+  settings = Settings { memory_bytes: each(5200, 40_000), seed: each(0..3) }
+  has_negatives = each(false, true)
+  empty = Population.new(settings)
+  var population = copy empty, rng = random.new(settings.seed)
+  values = [Int.min_value(), Int.max_value()] + List.filled_by(200, _ => Int.wrap(rng.next()))
+  for value in values {
+    apply(edit population, value, not has_negatives or rng.chance(0.5))
+  }
+
+  // Doubling stops once some counter is over 2^53.
+  size = population.size()
+  below_zero = population.rank(-1).count
+  var factor = 1
+  loop {
+    population = population.minus(empty.minus(population)) catch :too_large { break }
+    factor *= 2
+  }
+
+  expect factor >= 1 << 46 and population.size() == size * factor
+  expect population.rank(-1) == Estimate { count: below_zero * factor, margin: 0, is_exact: true }
+  for value in values[2..40] {
+    through = population.rank(value)
+    above = population.count_between(value + 1, Int.max_value())
+    expect through.count + above.count == size * factor and through.margin == above.margin
+  }
+
+  if not has_negatives {
+    found = population.percentile(50)
+    expect found.low <= found.value <= found.high
+  }
+
+  before = population
+  for value in values { population.insert(value) }
+  expect population.minus(before) == population_of(settings, values)
 }

@@ -6,14 +6,14 @@
 // pair leans to the left, and since the scale above gives their sum, that's enough to count both.
 // Where values are spread evenly the halves nearly cancel, and add very little noise to the others.
 
-import ./counters { Change, are_within, difference, is_difference, largest }
+import ./counters { Change, Counter, are_within, changed, difference, is_difference, largest }
 import ./layout { rows }
 
 pub type Sketch {
   pub readonly key: u64,
   pub readonly columns: Size,
   // The counters are stored a column at a time.
-  counters: List<Int>,
+  counters: List<Counter>,
 } where columns >= 1 and counters.size == columns * rows
 
 pub Sketch is Equal
@@ -44,7 +44,8 @@ pub fn Sketch.add(edit self, block: u64, change: Change) {
           + if at % rows < row { change * weight(@key, @columns, block, at) } else { 0 }
     }
 
-    @counters[place(hash, row, @columns)] += sign(hash, row) * lean
+    edit counter = @counters[place(hash, row, @columns)]
+    counter = changed(counter, sign(hash, row) * lean)
   }
 }
 
@@ -58,14 +59,14 @@ pub fn Sketch.minus(self, earlier: Sketch) -> Sketch? {
 }
 
 // Estimates the count of a pair's left block less that of its right one.
-pub fn Sketch.lean(self, pair: u64) -> Int { median(@read(mix(pair +% @key))) }
+pub fn Sketch.lean(self, pair: u64) -> Counter { median(@read(mix(pair +% @key))) }
 
 // A sample of the error in `lean`: what the sketch says of a pair that doesn't exist, whose true
 // answer is 0. Each decoy gives another sample.
 //
 // With few columns, two pairs often cancel in most of the rows. Both are then misread, and yet no
 // decoy's median can show it. So a narrow sketch gives the decoy's worst row instead.
-pub fn Sketch.noise(self, pair: u64, decoy: Size) -> Int {
+pub fn Sketch.noise(self, pair: u64, decoy: Size) -> Counter {
   readings = @read(mix(mix(pair +% @key) +% u64(decoy)))
   if @columns < narrow_below { farthest_from_zero(readings) } else { median(readings) }
 }
@@ -74,8 +75,8 @@ pub fn Sketch.noise(self, pair: u64, decoy: Size) -> Int {
 const narrow_below = 8
 
 // What each row says of the pair with this hash.
-fn Sketch.read(self, hash: u64) -> [Int; rows] {
-  var readings = [0; rows]
+fn Sketch.read(self, hash: u64) -> [Counter; rows] {
+  var readings: [Counter; rows] = [0; rows]
   for row in 0..rows {
     readings[row] = sign(hash, row) * @counters[place(hash, row, @columns)]
   }
@@ -113,14 +114,14 @@ fn mix(word: u64) -> u64 {
 }
 
 // Neither the least nor the greatest of the first four can be the median, which leaves three.
-fn median(five: [Int; rows]) -> Int {
+fn median(five: [Counter; rows]) -> Counter {
   a = max(min(five[0], five[1]), min(five[2], five[3]))
   b = min(max(five[0], five[1]), max(five[2], five[3]))
   max(min(a, b), min(max(a, b), five[4]))
 }
 
-fn farthest_from_zero(readings: [Int; rows]) -> Int {
-  var farthest = 0
+fn farthest_from_zero(readings: [Counter; rows]) -> Counter {
+  var farthest: Counter = 0
   for reading in readings {
     if reading.abs() > farthest.abs() { farthest = reading }
   }

@@ -1,4 +1,4 @@
-test "the median is the third of five in order" (five: [Int; 5]) {
+test "the median is the third of five in order" (five: [Counter; 5]) {
   expect median(five) == five.sorted()[2]
 }
 

@@ -17,9 +17,11 @@ fn measure(title: Str, settings: Settings, sizes: [Int]) {
   ranks = sizes[..questions].map(size => population.rank(size))
   rank_us = (Clock.monotonic() - start).micros() / questions
 
+  // Taking turns keeps the optimizer from sharing one margin among all the percentiles.
+  copies = [population, population]
   start = Clock.monotonic()
   percents = List.filled_by(questions, i => Percent.units(100_000_000 * i / questions))
-  found = percents.map(percent => population.percentile(percent))
+  found = List.filled_by(questions, i => copies[i % 2].percentile(percents[i]))
   percentile_us = (Clock.monotonic() - start).micros() / questions
 
   sorted = sizes[..staying].sorted()
