@@ -135,12 +135,10 @@ pub data Bracket { low: u64, estimate: u64, high: u64 }
 pub fn Ladder.find_rank(self, rank: Int) -> Bracket {
   require 1 <= rank <= @exact.total()
   claim result.low <= @span and result.estimate <= @span and result.high <= @span
-  claim if @hashed_scales() == 0 {
-    result.low == result.estimate
-      and result.high == result.estimate
-      and @exact.counts()[..result.estimate].sum() < rank
-      and rank <= @exact.counts()[..result.estimate + 1].sum()
-  }
+  claim result.low >> @hashed_scales() == result.estimate >> @hashed_scales()
+  claim result.high >> @hashed_scales() == result.estimate >> @hashed_scales()
+  claim @exact.counts()[..result.estimate >> @hashed_scales()].sum() < rank
+  claim rank <= @exact.counts()[..(result.estimate >> @hashed_scales()) + 1].sum()
 
   block = @exact.block_of_rank(rank)
   rank_in_block = rank - @exact.count_before(block)

@@ -205,6 +205,7 @@ pub fn Population.size(self) -> Int {
 // How many values are less than or equal to this one.
 pub fn Population.rank(self, value: Int) -> Estimate {
   claim never panics
+  claim result == @count_between(@settings.lowest, value)
 
   @count_between(Int.min_value(), value)
 }
@@ -245,10 +246,16 @@ pub fn Population.percentile(self, percent: Percent) -> Percentile fails NoPerce
   spec counts = @ladder.exact.counts()
   claim fails == (counts.sum() == 0 or any count in counts { count < 0 })
   claim if succeeds { result.is_exact == (@exact_block_size() == 1) }
-  claim if succeeds and result.is_exact {
-    offset = result.value - @settings.lowest
-    0 <= offset < counts.size
-      and counts[..offset].sum() < nearest_rank(percent, @size()) <= counts[..offset + 1].sum()
+  claim if succeeds and result.is_exact { result.low == result.value == result.high }
+
+  // Even an estimate and its bounds are in range, and in the exact block that holds the true value.
+  claim if succeeds {
+    block = (result.value - @settings.lowest) >> @ladder.hashed_scales()
+    @is_in_block(result.value, block)
+      and @is_in_block(result.low, block)
+      and @is_in_block(result.high, block)
+      and 0 <= block < counts.size
+      and counts[..block].sum() < nearest_rank(percent, @size()) <= counts[..block + 1].sum()
   }
 
   if @ladder.exact.negative_blocks > 0 { fail :negative_count }
@@ -293,4 +300,9 @@ spec fn Population.is_updated(self, before: Population, value: Int, change: Chan
     and @settings.lowest <= value
     and @ladder.is_updated(before.ladder, @settings.offset_of(value), change)
     and @ladder.is_within(before.ladder, 1)
+}
+
+spec fn Population.is_in_block(self, value: Int, block: Int) -> Bool {
+  @settings.lowest <= value <= @settings.highest
+    and (value - @settings.lowest) >> @ladder.hashed_scales() == block
 }
