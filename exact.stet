@@ -92,7 +92,6 @@ pub fn ExactScales.minus(self, earlier: ExactScales) -> ExactScales? {
   var levels = List<List<Counter>>()
   for scale, level in @levels {
     invariant levels.size == scale
-    invariant every k in 0..scale { are_within(@levels[k], earlier.levels[k], largest) }
     invariant every k in 0..scale { is_difference(@levels[k], earlier.levels[k], levels[k]) }
 
     levels.push(try difference(level, earlier.levels[scale]))

@@ -162,6 +162,8 @@ fn Ladder.search(self, block: Size, rank: Int) -> u64 {
   var offset = u64(block) << @sketches.size, count = @exact.count_in(block), remaining = rank
   for scale in reverse 0..@sketches.size {
     invariant offset <= @span and offset >> @sketches.size == block
+
+    // This stays short of 256 counters, which is where an Int would overflow.
     invariant is_sum_of(remaining, 121 + @sketches.size - scale)
 
     middle = offset | (u64(1) << scale)

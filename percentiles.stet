@@ -151,6 +151,9 @@ pub fn Population.exact_block_size(self) -> u64 {
     }
   }
 
+  // The plan shares out counters, and the claim shares out bytes.
+  spec scales = layout.scale_count(@ladder.span)
+  prove @settings.memory_bytes / scales / 8 == @settings.memory_bytes / 8 / scales
   u64(1) << @ladder.hashed_scales()
 }
 
