@@ -27,5 +27,6 @@
 - A percent has up to six decimal places, and a percentile is never interpolated between two values.
 - A percentile is only called exact if every scale is.
 - `minus` fails if a counter would be more than 2^54 from 0, so that later answers can't overflow.
+  Updates can carry on from there, and panic only if a counter would be more than 2^55 from 0.
 - A budget too small to give each hashed scale ten counters is refused. One larger than the machine
   can supply isn't, and runs out of memory if the range is wide enough to use it.

@@ -46,7 +46,7 @@ demo/main.stet is a longer example.
 - **If strangers choose your values,** set `seed` to a random number and keep it from them.
 
 ## How it works
-Scale k cuts the range into blocks of 2^k values, and each update is counted at every scale. From the coarsest down, a scale gets one counter for each block if that fits in its share of the memory, and passes on what it doesn't need. The finer scales are signed sketches of five rows, which hold the difference between the two halves of each larger block. A question starts from an exact block and halves it, a scale at a time. Its margin is the worst result of repeating those steps 99 times on the sketches' noise alone.
+Scale k cuts the range into blocks of 2^k values, and each update is counted at every scale. From the coarsest down, a scale gets one counter for each block if that fits in its share of the memory, and passes on what it doesn't need. The finer scales are signed sketches of five rows, which hold the difference between the two halves of each larger block. A question starts from an exact block and halves it, a scale at a time. Its margin is the worst result of repeating those steps 99 times on the sketches' noise alone. A sketch with fewer than eight counters in a row can hide its own noise, so there the margins are more cautious.
 
 bench/main.stet inserts ten million log-normal file sizes and removes half of them. On one core of a shared server:
 
@@ -58,19 +58,27 @@ bench/main.stet inserts ten million log-normal file sizes and removes half of th
 | Every Int | 1 MiB | 0.6 µs | 120 µs | 105 µs | 39 | 142 |
 
 ## What's proved
-These hold for every call that returns. Most are stated in proofs/laws.stet.
+The rules about several calls are in proofs/laws.stet, and the rest are claims in percentiles.stet.
 - Inserting a value and removing it, in either order, leaves every counter as it was.
 - Swapping two updates makes no difference, so no order of them does.
 - An update fails just when its value is out of range, and then changes nothing.
-- After any updates to a new population, its size is right, and so is any range count or percentile that says it's exact.
+- Every population's counters fit in `memory_bytes`, and a scale is exact if it would fit in an equal share of that. With `lowest` at most `highest`, 5,200 bytes are always accepted.
+- After any updates to a new population, its size is right, and so is any rank, range count or percentile that says it's exact.
 - A range that's made of whole exact blocks says that it's exact.
-- If `minus` succeeds, subtracting a snapshot gives what an empty population with the same hash functions would hold after just the later updates.
-- The plan for sharing out memory keeps to the budget, and hashes no scale that would fit in an equal share of it.
+- Any percentile and its bounds are in range, and in the exact block that holds the true value.
+- A snapshot can be subtracted after any list of updates, and that gives just what a new population with the same settings would hold after them.
+- `minus` fails just when the settings differ, or a counter would be more than 2^54 from 0.
+- Every call ends. None panics, whatever the counts and their signs, apart from the one case below.
+
+The proofs don't cover running out of memory, and they say nothing of how close an estimate is within an exact block.
+
+## What's checked at run time
+`insert` and `remove` panic if a counter would be more than 2^55 from 0. An update moves a counter by at most 1, so that takes over 2^54 of them after `new` or `minus`, which is more than fifty years at ten million a second.
 
 ## What's only tested
-- How close the estimates are, and how often their margins and bounds hold. tests/accuracy.tests compares them with a sorted list, on populations of five shapes.
-- That a population allocates just what the plan says, and that equal settings give the same hash functions.
-- That `minus` refuses only different settings and oversized counts.
-- That neighboring ranges add up, that percentiles rise with the percent, and that a percentile stays in the true value's exact block.
-
-Indexes and overflow that aren't proved safe are checked at run time.
+- How close the estimates are, and how often their margins and bounds hold. These tests use fixed seeds.
+  - tests/accuracy.tests compares them with a sorted list on populations of five shapes, and tries the smallest budgets on two values that can cancel.
+  - tests/settings.tests does so for each kind of range under six settings, including the defaults.
+  - tests/calibration.tests checks on 100,000 ranks that 0.85% to 1.12% miss their margin, and that percentiles miss their bounds no more than about 1% of the time.
+- That estimated counts and percentiles agree with a plain version that splits every block, and that a half which is past `highest` adds no error.
+- That neighboring ranges add up, that percentiles rise with the percent, and that a percentile lies between its bounds.
