@@ -68,3 +68,7 @@ test "halves that are past the end add no error and no margin" {
   expect ladder.count_between(257, 257) == 14 and ladder.margin_between(257, 257) == 0
   expect ladder.count_between(256, 256) == 14 and ladder.margin_between(256, 256) == 0
 }
+
+test "each scale has its own key" (seed: Int) {
+  expect Set.of(List.filled_by(63, scale => key_for(seed, scale))).size == 63
+}
