@@ -37,3 +37,36 @@ test "a percentile's bounds hold at the last copy of 0x3333_3333_3333_3333" {
   // Of 1,000 seeds 10 may be expected to miss, and twice that would be three deviations out.
   expect misses <= seeds / 50
 }
+
+// A value's bits are the turns that lead to it, so these take every way down that repeats within
+// four scales.
+const patterns: List<Int> =
+  List.filled_by(16, digit => Int.wrap(u64(digit) * 0x1111_1111_1111_1111))
+
+data Tally { excess: Int = 0, rank_misses: Int = 0, first_misses: Int = 0, last_misses: Int = 0 }
+
+test "whatever a value's bits, its rank has no bias, and its margin and bounds hold" {
+  set_time_limit(120s)
+  sorted = (patterns.repeat(copies) + scattered(400)).sorted()
+  var tallies = patterns.map(_ => Tally {})
+  for seed in 0..seeds {
+    population = population_of(sorted, seed)
+    for at, value in patterns {
+      first = sorted.partition_point(v => v < value) + 1
+      last = sorted.partition_point(v => v <= value)
+      rank = population.rank(value)
+      edit tally = tallies[at]
+      tally.excess += rank.count - last
+      tally.rank_misses += Int((rank.count - last).abs() > rank.margin)
+      tally.first_misses += Int(is_missed(population, sorted, first))
+      tally.last_misses += Int(is_missed(population, sorted, last))
+    }
+  }
+
+  // A rank is out by about 3, so a mean of 0.4 would be four deviations out.
+  expect tallies.filter(tally => tally.excess.abs() > seeds * 4 / 10) == []
+  for tally in tallies {
+    expect tally.rank_misses <= seeds / 50
+    expect tally.first_misses <= seeds / 50 and tally.last_misses <= seeds / 50
+  }
+}
