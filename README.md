@@ -22,7 +22,7 @@ fn main() {
 median: about 499537 (498909 to 499711)
 up to 250,000: 10028 ± 10
 65,536 to 131,071: exactly 2604
-change up to 250,000: -2794 ± 5
+change up to 250,000: -2795 ± 6
 ```
 demo/main.stet is a longer example.
 

@@ -15,7 +15,7 @@ import random
 import ./counters { Change, Counter, is_difference, is_sum_of, largest }
 import ./exact { ExactScales, is_changed_at }
 import ./layout { Layout, exact_counters, rows }
-import ./sketch { Sketch }
+import ./sketch { Lean, Sketch }
 
 // The real error is one more sample like these, so it's the largest only 1 time in 100.
 const decoys = 99
@@ -169,7 +169,7 @@ fn Ladder.search(self, block: Size, rank: Int) -> u64 {
     middle = offset | (u64(1) << scale)
     if middle > @span { continue }
 
-    left = left_half(scale, count, @sketches[scale].lean(pair_of(offset, scale)))
+    left = left_half(count, @sketches[scale].lean(pair_of(offset, scale)))
     if remaining <= left {
       count = left
     } else {
@@ -193,7 +193,7 @@ fn Ladder.search_margin(self) -> Int {
     for scale, sketch in reverse @sketches {
       invariant is_sum_of(below, @sketches.size - scale) and is_sum_of(margin, 63)
 
-      left = left_half(scale, count, sketch.noise(0, decoy))
+      left = left_half(count, sketch.noise(0, decoy))
       margin = max(margin, (below + left).abs())
       if scale % 2 == 0 {
         count = left
@@ -224,7 +224,7 @@ fn Ladder.noise_below(self, offset: u64, decoy: Size) -> Int {
 }
 
 // How much of the count of the exact block that holds this offset lies below it.
-fn Ladder.part_below(self, offset: u64, whole: Counter, lean: fn(Sketch, u64) -> Counter) -> Int {
+fn Ladder.part_below(self, offset: u64, whole: Counter, lean: fn(Sketch, u64) -> Lean) -> Int {
   claim is_sum_of(result, 63)
 
   var below = 0, count = whole
@@ -236,7 +236,7 @@ fn Ladder.part_below(self, offset: u64, whole: Counter, lean: fn(Sketch, u64) ->
     // A right half that's past the end is known to be empty.
     if ((offset >> scale) | 1) << scale > @span { continue }
 
-    left = left_half(scale, count, lean(@sketches[scale], pair_of(offset, scale)))
+    left = left_half(count, lean(@sketches[scale], pair_of(offset, scale)))
     if (offset >> scale) & 1 == 0 {
       count = left
     } else {
@@ -264,14 +264,12 @@ fn Ladder.starts_block(self, offset: u64) -> Bool {
 
 fn pair_of(offset: u64, scale: HashedScale) -> u64 { offset >> (scale + 1) }
 
-// The count of a pair's left block, from the sum of the two and their difference. Only noise can
-// leave a half to round. Scales take turns to round it up and down, or every rank would come out
-// low.
-fn left_half(scale: HashedScale, count: Counter, lean: Counter) -> Counter {
+// The count of a pair's left block, from the sum of the two and their difference.
+fn left_half(count: Counter, lean: Lean) -> Counter {
   // What's left for the right half is no larger than a counter either.
   claim is_sum_of(count - result, 1)
 
-  (count + lean + scale % 2) >> 1
+  (count + lean.amount + Int(lean.odd_goes_left)) >> 1
 }
 
 pub spec fn Ladder.has_layout(self, layout: Layout) -> Bool {

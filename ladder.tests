@@ -19,8 +19,9 @@ fn plain_counts(ladder: Ladder) -> List<Int> {
         // There's no right half, so there's nothing to estimate.
         halves.push(count)
       } else {
-        twice = count + ladder.sketches[scale].lean(u64(pair))
-        left = if scale % 2 == 0 { twice.floor_div(2) } else { (twice + 1).floor_div(2) }
+        lean = ladder.sketches[scale].lean(u64(pair))
+        twice = count + lean.amount
+        left = if lean.odd_goes_left { (twice + 1).floor_div(2) } else { twice.floor_div(2) }
         halves.extend([left, count - left])
       }
     }

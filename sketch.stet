@@ -58,17 +58,31 @@ pub fn Sketch.minus(self, earlier: Sketch) -> Sketch? {
   Sketch { key: @key, columns: @columns, counters: try difference(@counters, earlier.counters) }
 }
 
-// Estimates the count of a pair's left block less that of its right one.
-pub fn Sketch.lean(self, pair: u64) -> Counter { median(@read(mix(pair +% @key))) }
+// How a pair's count is shared between its two blocks.
+pub data Lean {
+  // The count of the left block less that of the right one.
+  amount: Counter,
+  // Which block gets the odd one, if noise leaves a count that can't be shared that way. It's a
+  // coin toss for each pair, since with any fixed rule, the rounding would add up for some values.
+  odd_goes_left: Bool,
+}
+
+// Estimates how far a pair leans.
+pub fn Sketch.lean(self, pair: u64) -> Lean {
+  hash = mix(pair +% @key)
+  Lean { amount: median(@read(hash)), odd_goes_left: coin(hash) }
+}
 
 // A sample of the error in `lean`: what the sketch says of a pair that doesn't exist, whose true
 // answer is 0. Each decoy gives another sample.
 //
 // With few columns, two pairs often cancel in most of the rows. Both are then misread, and yet no
 // decoy's median can show it. So a narrow sketch gives the decoy's worst row instead.
-pub fn Sketch.noise(self, pair: u64, decoy: Size) -> Counter {
-  readings = @read(mix(mix(pair +% @key) +% u64(decoy)))
-  if @columns < narrow_below { farthest_from_zero(readings) } else { median(readings) }
+pub fn Sketch.noise(self, pair: u64, decoy: Size) -> Lean {
+  hash = mix(mix(pair +% @key) +% u64(decoy))
+  readings = @read(hash)
+  amount = if @columns < narrow_below { farthest_from_zero(readings) } else { median(readings) }
+  Lean { amount, odd_goes_left: coin(hash) }
 }
 
 // Two equal pairs cancel in three rows about 10 times in (2 × columns)³, which here is 1 in 400.
@@ -105,6 +119,9 @@ fn place(hash: u64, row: Row, columns: Size) -> Int {
 }
 
 fn sign(hash: u64, row: Row) -> Int { 1 - 2 * Int((hash >> row) & 1) }
+
+// A bit of the hash that no row's sign uses.
+fn coin(hash: u64) -> Bool { (hash >> rows) & 1 == 1 }
 
 // SplitMix64's finalizer. Each bit of the input affects every bit of the result.
 fn mix(word: u64) -> u64 {

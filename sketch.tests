@@ -17,7 +17,7 @@ test "a pair that has the sketch to itself is read exactly" (
   var sketch = Sketch.new(3, key)
   for _ in 0..Int(lefts) { sketch.add(u64(pair) * 2, 1) }
   for _ in 0..Int(rights) { sketch.add(u64(pair) * 2 + 1, 1) }
-  expect sketch.lean(u64(pair)) == Int(lefts) - Int(rights)
+  expect sketch.lean(u64(pair)).amount == Int(lefts) - Int(rights)
 }
 
 test "a few crowded blocks don't disturb the other readings" {
@@ -26,8 +26,8 @@ test "a few crowded blocks don't disturb the other readings" {
     for _ in 0..1000 { sketch.add(block, 1) }
   }
 
-  expect sketch.lean(0) == 1000 and sketch.lean(32) == 1000 and sketch.lean(2048) == 1000
-  for pair in 100..2000 { expect sketch.lean(u64(pair)) == 0 }
+  for pair in [u64(0), 32, 2048] { expect sketch.lean(pair).amount == 1000 }
+  for pair in 100..2000 { expect sketch.lean(u64(pair)).amount == 0 }
 }
 
 test "blocks at any regular spacing are spread over each row, with both signs" {
