@@ -10,3 +10,28 @@ test "a difference at the default settings takes no more than 1 MiB" {
   population = Population.new()
   expect sim.bytes_allocated(() => { _ = population.minus(population) }) <= (1 << 20) + bookkeeping
 }
+
+type Budget = Int where 5200 <= it <= 2 << 20
+
+test "however a population is made it keeps to its budget, and using it takes no more" (
+  a: Int,
+  b: Int,
+  memory_bytes: Budget,
+) {
+  settings = Settings { lowest: min(a, b), highest: max(a, b), memory_bytes }
+  var population = Population.new(settings), other = Population.new(settings)
+  limit = memory_bytes + bookkeeping
+  expect sim.bytes_allocated(() => { population = Population.new(settings) }) <= limit
+  expect sim.bytes_allocated(() => { other = copy population }) <= limit
+  expect sim.bytes_allocated(() => { other = population.minus(other) }) <= limit
+
+  in_use = sim.bytes_allocated(() => {
+    other.insert(a)
+    other.insert(b)
+    other.remove(a)
+    _ = other.rank(a)
+    _ = other.percentile(50)
+  })
+
+  expect in_use == 0
+}
