@@ -32,7 +32,9 @@ pub fn difference(later: [Counter], earlier: [Counter]) -> List<Counter>? {
   claim if result is some(net) { is_difference(later, earlier, net) }
   claim (result is not none) == are_within(later, earlier, largest)
 
+  // A list that was left to grow would have spare room, which the memory budget has no place for.
   var counters = List<Counter>()
+  counters.reserve_exact(later.size)
   for at, count in later {
     net = count - earlier[at]
     if net < -largest or net > largest { return none }
