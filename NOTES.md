@@ -2,7 +2,12 @@
 
 ## Open questions
 - **What is an error estimate?** SPEC.md doesn't say how sure one has to be. Here it's a margin
-  that the true answer is within about 99 times in 100.
+  that the true answer is within about 99 times in 100. The worst case that's known is 98.5: a
+  population of two values, a range from one to the other, and about 40 KiB for every Int.
+- **Should margins be narrower when the values fill only a sliver of the range?** With a small
+  budget, a percentile's bounds can hold nearly all of the population though its estimate is close,
+  because a block's own count is taken for noise. Leaving that out would narrow them, but it's also
+  what covers two values that collide, so they'd miss more often. They're left wide.
 - **Should a tiny budget be accepted if its margins can't be honest?** With five counters for each
   hashed scale, two values can cancel without a trace 1 time in 32, which breaks rule 5. So those
   budgets are refused.
@@ -10,7 +15,9 @@
   matters and a hashed scale can't tell. Its count goes below zero until it's inserted.
 - **What is a percentile of a difference?** If some value's count is negative there isn't one. It's
   refused when the exact scales show a negative count. One that only the hashed scales hold goes
-  unnoticed, and the answer then means nothing.
+  unnoticed, and the answer then means nothing, however narrow its bounds. At the default settings
+  that's the usual case, and a difference whose gains and losses balance is called empty. Refusing
+  on the sketches' word would catch more, but would sometimes refuse a sound population.
 
 ## Rules that must always hold
 1. Inserting a value and then removing it leaves no trace.

@@ -36,13 +36,14 @@ demo/main.stet is a longer example.
 | `percentile(99.9)` | The least value with that percent of the population at or below it, as a `Percentile { value, low, high, is_exact }`. It fails if the population is empty. |
 | `minus(earlier)` | The population of just the updates since a snapshot, which is any copy. The settings have to be the same. |
 | `exact_block_size()` | A range is exact if it's made of whole blocks of this size, counting from `lowest`. |
-| `bytes_used()` | What the counters take. The budget doesn't cover a few dozen bytes of bookkeeping for each scale. |
+| `bytes_used()` | What the counters take. The budget doesn't cover a few dozen bytes of bookkeeping for each scale, or the allocator's rounding, which can add about a quarter. |
 
 ## Reading an answer
-- **The truth is within `margin`, or from `low` to `high`, about 99 times in 100 or more.** That's the chance for one question, over the choice of `seed`. Nearby questions share counters, so they tend to miss together.
+- **The truth is within `margin`, or from `low` to `high`, about 99 times in 100.** That's the chance for one question, over the choice of `seed`, and it's 98.5 in the worst case that's known. Nearby questions share counters, so they tend to miss together.
 - **Only `is_exact` means certain.** Any other count can be slightly negative, or lower than that of a smaller range.
 - **Errors are in ranks, not values.** Where values are sparse, as at the 0th and 100th percentiles, a percentile's bounds can be far apart.
-- **Percentiles need every value's count to be 0 or more.** Counts work either way, and give net changes. `percentile` fails if the exact scales show a negative count, but it can't see one that's outweighed within its block. So take percentiles of a difference only if the first population has everything that's in the second.
+- **With a small budget, set `lowest` and `highest`.** If the values fill only a sliver of the range, the estimates stay close, but margins and bounds can take in most of the population. With every Int allowed, that's common at 64 KiB and rare from 256 KiB.
+- **Percentiles need every value's count to be 0 or more.** Counts work either way, and give net changes. `percentile` fails if the exact scales show a negative count, but it can't see one that's outweighed within its block, and by default a block is 2^53 values wide. So take percentiles of a difference only if the first population has everything that's in the second.
 - **If strangers choose your values,** set `seed` to a random number and keep it from them.
 
 ## How it works
@@ -62,7 +63,7 @@ The rules about several calls are in proofs/laws.stet, and the rest are claims i
 - Inserting a value and removing it, in either order, leaves every counter as it was.
 - Swapping two updates makes no difference, so no order of them does.
 - An update fails just when its value is out of range, and then changes nothing.
-- Every population's counters fit in `memory_bytes`, and a scale is exact if it would fit in an equal share of that. With `lowest` at most `highest`, 5,200 bytes are always accepted.
+- Every population's counters, at 8 bytes each, fit in `memory_bytes`, and a scale is exact if it would fit in an equal share of that. With `lowest` at most `highest`, 5,200 bytes are always accepted.
 - After any updates to a new population, its size is right, and so is any rank, range count or percentile that says it's exact.
 - A range that's made of whole exact blocks says that it's exact.
 - Any percentile and its bounds are in range, and in the exact block that holds the true value.
@@ -80,5 +81,7 @@ The proofs don't cover running out of memory, and they say nothing of how close 
   - tests/accuracy.tests compares them with a sorted list on populations of five shapes, and tries the smallest budgets on two values that can cancel.
   - tests/settings.tests does so for each kind of range under six settings, including the defaults.
   - tests/calibration.tests checks on 100,000 ranks that 0.85% to 1.12% miss their margin, and that percentiles miss their bounds no more than about 1% of the time.
+  - tests/each_question.tests judges 16 values one at a time, over 1,000 seeds, for bias and for misses.
+- That a new population, a copy or a difference allocates no more than its budget and the bookkeeping, and that updates and questions allocate nothing.
 - That estimated counts and percentiles agree with a plain version that splits every block, and that a half which is past `highest` adds no error.
 - That neighboring ranges add up, that percentiles rise with the percent, and that a percentile lies between its bounds.

@@ -46,7 +46,7 @@ OutOfRange is Shown {
 // A count of values.
 pub data Estimate {
   count: Int,
-  // About 99 times in 100 or more, the true count is no further away than this.
+  // About 99 times in 100, the true count is no further away than this.
   margin: Int,
   // Whether only exact scales were used. A margin of 0 alone doesn't make a count certain.
   is_exact: Bool,
@@ -64,7 +64,7 @@ pub type Percent = Decimal(6) where 0 <= it <= 100
 // The value at some percentile.
 pub data Percentile {
   value: Int,
-  // About 99 times in 100 or more, the true value is from low to high.
+  // About 99 times in 100, the true value is from low to high.
   low: Int,
   high: Int,
   // Whether only exact scales were used, which takes every scale to be exact.
