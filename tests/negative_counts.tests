@@ -1,0 +1,78 @@
+// When a percentile is refused, and when it mustn't be.
+import percentiles { Percent, Population, Settings }
+
+const ten_million = Settings { lowest: 0, highest: 9_999_999 }
+
+fn population_of(settings: Settings, values: [Int]) -> Population {
+  var population = Population.new(settings)
+  for value in values { population.insert(value) }
+  population
+}
+
+// The change since a snapshot, all of whose values have left.
+fn turnover(settings: Settings, gone: [Int], arrived: [Int]) -> Population {
+  var population = population_of(settings, gone)
+  snapshot = population
+  for value in gone { population.remove(value) }
+  for value in arrived { population.insert(value) }
+  population.minus(snapshot)
+}
+
+test "a difference whose gains outweigh its losses has ranks, but no percentiles" {
+  var population = Population.new()
+  for value in 5000..6000 { population.insert(value) }
+  snapshot = population
+  for value in 5000..6000 { population.remove(value) }
+  for value in 8000..9500 { population.insert(value) }
+
+  change = population.minus(snapshot)
+  expect change.size() == 500
+  expect "{change.rank(7999)}" == "-1000 ± 0"
+  expect "{population.percentile(50)}" == "about 8749 (8749 to 8749)"
+  percent: Percent = each(0, 50, 100)
+  expect change.percentile(percent) fails :negative_count
+}
+
+test "a difference whose gains and losses balance isn't called empty" {
+  settings = each(Settings {}, ten_million, Settings { lowest: 0, highest: 999 })
+  change = turnover(settings, [100], [200])
+  expect change.size() == 0
+  expect change.percentile(50) fails :negative_count
+}
+
+test "a loss between two gains in the same exact block is noticed" {
+  change = turnover(ten_million, [500], [200, 700])
+  expect change.size() == 1
+  expect change.percentile(50) fails :negative_count
+}
+
+test "a population is refused until its missing value is inserted" {
+  var population = population_of(Settings {}, [100, 200, 300])
+  population.remove(99)
+  expect population.percentile(50) fails :negative_count
+  population.insert(99)
+  expect "{population.percentile(50)}" == "about 200 (200 to 200)"
+}
+
+test "a difference with only gains has percentiles" {
+  var population = Population.new()
+  for value in 5000..6000 { population.insert(value) }
+  snapshot = population
+  for value in 8000..9500 { population.insert(value) }
+  expect "{population.minus(snapshot).percentile(50)}" == "about 8749 (8749 to 8749)"
+}
+
+test "a population whose updates have all been undone is empty" {
+  var population = population_of(Settings {}, [100])
+  population.remove(100)
+  expect population.percentile(50) fails :empty
+
+  var refused = population_of(Settings {}, [100, 200, 300])
+  refused.remove(99)
+  expect refused.minus(refused).percentile(50) fails :empty
+}
+
+test "rows that add up to just the size are sound" {
+  settings = Settings { memory_bytes: 5200, seed: each(0..100) }
+  expect population_of(settings, List.filled(1000, 7)).percentile(50).value == 7
+}
