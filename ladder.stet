@@ -295,6 +295,11 @@ pub spec fn Ladder.is_blank(self) -> Bool {
     and every sketch in @sketches { sketch.is_blank() }
 }
 
+// Whether no row of a hashed scale adds up to more than this, taken without its signs.
+pub spec fn Ladder.rows_are_at_most(self, limit: Int) -> Bool {
+  every sketch in @sketches { sketch.rows_are_at_most(limit) }
+}
+
 pub spec fn Ladder.is_updated(self, before: Ladder, offset: u64, change: Change) -> Bool {
   @span == before.span
     and @sketches.size == before.sketches.size

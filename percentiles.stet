@@ -247,7 +247,10 @@ pub fn Population.count_between(self, low: Int, high: Int) -> Estimate {
 pub fn Population.percentile(self, percent: Percent) -> Percentile fails NoPercentile {
   claim never panics
   spec counts = @ladder.exact.counts()
-  claim fails == (counts.sum() == 0 or any count in counts { count < 0 })
+  claim (fails :empty) == @ladder.is_blank()
+  claim (fails :negative_count)
+    == ((any count in counts { count < 0 }) or not @ladder.rows_are_at_most(counts.sum()))
+
   claim if succeeds { result.is_exact == (@exact_block_size() == 1) }
   claim if succeeds and result.is_exact { result.low == result.value == result.high }
 

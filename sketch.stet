@@ -158,6 +158,15 @@ pub spec fn Sketch.is_blank(self) -> Bool {
   every counter in @counters { counter == 0 }
 }
 
+pub spec fn Sketch.rows_are_at_most(self, limit: Int) -> Bool {
+  every row in 0..rows { row_total(@counters, row) <= limit }
+}
+
+// What a row's counters add up to, taken without their signs.
+spec fn row_total(counters: [Int], row: Int) -> Int {
+  range_list(0, counters.size).sum(at => if at % rows == row { counters[at].abs() } else { 0 })
+}
+
 pub spec fn Sketch.is_updated(self, before: Sketch, block: u64, change: Change) -> Bool {
   @is_like(before) and every at in 0..@counters.size {
     @counters[at] == before.counters[at] + change * weight(@key, @columns, block, at)

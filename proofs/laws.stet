@@ -63,6 +63,22 @@ fn subtraction_leaves_later_updates(snapshot: Population, updates: [Update]) -> 
   net == fresh
 }
 
+// A population is called empty just when it's equal to a new one with the same settings.
+fn empty_means_new(population: Population, percent: Percent) -> Bool {
+  claim succeeds and result
+
+  fresh = Population.new(population.settings)
+  proof if population.ladder.is_blank() {
+    counts_determine_scales(population.ladder.exact, fresh.ladder.exact)
+  }
+
+  _ = population.percentile(percent) catch reason {
+    return (reason is :empty) == (population == fresh)
+  }
+
+  population != fresh
+}
+
 // The insertions less the removals, of the values from low to high.
 spec fn true_count(updates: [Update], low: Int, high: Int) -> Int {
   updates.sum(update => {

@@ -76,3 +76,30 @@ test "rows that add up to just the size are sound" {
   settings = Settings { memory_bytes: 5200, seed: each(0..100) }
   expect population_of(settings, List.filled(1000, 7)).percentile(50).value == 7
 }
+
+// With eight values to choose from, updates often undo each other.
+type Pick = Int where 0 <= it < 8
+type Spacing = Int where 1 <= it < 60
+
+// No two of these values are a pair, and a row has hundreds of counters, so a negative count could
+// only hide by colliding in all five rows.
+test "a few values, at any spacing, are refused just when the true counts say so" (
+  updates: [(Pick, Bool)],
+  spacing: Spacing,
+  percent: Percent,
+) {
+  var population = Population.new(), counts = [0; 8]
+  for (pick, is_insert) in updates {
+    value = pick << spacing
+    if is_insert { population.insert(value) } else { population.remove(value) }
+    counts[pick] += if is_insert { 1 } else { -1 }
+
+    if counts.any(count => count < 0) {
+      expect population.percentile(percent) fails :negative_count
+    } else if counts.sum() == 0 {
+      expect population.percentile(percent) fails :empty
+    } else {
+      expect not population.percentile(percent).is_exact
+    }
+  }
+}
