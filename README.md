@@ -33,21 +33,22 @@ demo/main.stet is a longer example.
 | `size()` | Insertions less removals, exactly. |
 | `rank(value)` | How many values are at or below this one, as an `Estimate { count, margin, is_exact }`. |
 | `count_between(low, high)` | The same for a range, including both ends. |
-| `percentile(99.9)` | The least value with that percent of the population at or below it, as a `Percentile { value, low, high, is_exact }`. It fails if the population is empty. |
+| `percentile(99.9)` | The least value with that percent of the population at or below it, as a `Percentile { value, low, high, is_exact }`. It fails with `empty` if every counter is 0, and with `negative_count` if the counters show one. |
 | `minus(earlier)` | The population of just the updates since a snapshot, which is any copy. The settings have to be the same. |
 | `exact_block_size()` | A range is exact if it's made of whole blocks of this size, counting from `lowest`. |
-| `bytes_used()` | What the counters take. The budget doesn't cover a few dozen bytes of bookkeeping for each scale, or the allocator's rounding, which can add about a quarter. |
+| `bytes_used()` | What the counters take. The budget doesn't cover up to 96 bytes of bookkeeping for each scale, or the allocator's rounding, which can add about a quarter. |
 
 ## Reading an answer
 - **The truth is within `margin`, or from `low` to `high`, about 99 times in 100.** That's the chance for one question, over the choice of `seed`, and it's 98.5 in the worst case that's known. Nearby questions share counters, so they tend to miss together.
 - **Only `is_exact` means certain.** Any other count can be slightly negative, or lower than that of a smaller range.
 - **Errors are in ranks, not values.** Where values are sparse, as at the 0th and 100th percentiles, a percentile's bounds can be far apart.
 - **With a small budget, set `lowest` and `highest`.** If the values fill only a sliver of the range, the estimates stay close, but margins and bounds can take in most of the population. With every Int allowed, that's common at 64 KiB and rare from 256 KiB.
-- **Percentiles need every value's count to be 0 or more.** Counts work either way, and give net changes. `percentile` fails if the exact scales show a negative count, but it can't see one that's outweighed within its block, and by default a block is 2^53 values wide. So take percentiles of a difference only if the first population has everything that's in the second.
+- **Percentiles need every value's count to be 0 or more.** Counts work either way, and give net changes. `percentile` fails with `negative_count` if an exact scale shows a negative count, or if the counters in some row of a hashed scale, taken without their signs, add up to more than the population's size. Neither can happen to a sound population, and the refusal ends as soon as the missing values are inserted.
+- **An answer is no proof that no count is negative.** One that neither check shows goes unnoticed, and the answer then means nothing, however narrow its bounds. Values cancel each other in a row, so a few losses can hide among many gains: insert 0 to 999 and remove 5,000, and there's still a median. So trust a difference's percentiles only if the first population has everything that's in the second.
 - **If strangers choose your values,** set `seed` to a random number and keep it from them.
 
 ## How it works
-Scale k cuts the range into blocks of 2^k values, and each update is counted at every scale. From the coarsest down, a scale gets one counter for each block if that fits in its share of the memory, and passes on what it doesn't need. The finer scales are signed sketches of five rows, which hold the difference between the two halves of each larger block. A question starts from an exact block and halves it, a scale at a time. Its margin is the worst result of repeating those steps 99 times on the sketches' noise alone. A sketch with fewer than eight counters in a row can hide its own noise, so there the margins are more cautious.
+Scale k cuts the range into blocks of 2^k values, and each update is counted at every scale. From the coarsest down, a scale gets one counter for each block if that fits in its share of the memory, and passes on what it doesn't need. The finer scales are signed sketches of five rows, which hold the difference between the two halves of each larger block. A question starts from an exact block and halves it, a scale at a time. Its margin is the worst result of repeating those steps 99 times on the sketches' noise alone. A sketch with fewer than eight counters in a row can hide its own noise, so there the margins are more cautious. Each sketch keeps running totals of its rows, so checking them takes a percentile no longer with a large budget.
 
 bench/main.stet inserts ten million log-normal file sizes and removes half of them. On one core of a shared server:
 

@@ -38,6 +38,7 @@ pub fn Ladder.new(span: u64, layout: Layout, seed: Int) -> Ladder {
   claim result.is_blank()
 
   var sketches = List<Sketch>()
+  sketches.reserve_exact(layout.hashed_scales)
   for scale in 0..layout.hashed_scales {
     sketches.push(Sketch.new(layout.columns, key_for(seed, scale)))
   }
@@ -89,8 +90,20 @@ pub fn Ladder.minus(self, earlier: Ladder) -> Ladder? {
   claim (result is not none) == @is_within(earlier, largest)
 
   var sketches = List<Sketch>()
+  sketches.reserve_exact(@sketches.size)
   for scale, sketch in @sketches { sketches.push(try sketch.minus(earlier.sketches[scale])) }
   Ladder { span: @span, exact: try @exact.minus(earlier.exact), sketches }
+}
+
+// Whether the counters prove that some offset's count is negative. If none is, each offset adds its
+// count to one counter of a row, with some sign, so no row can add up to more than the size.
+pub fn Ladder.shows_negative_count(self) -> Bool {
+  spec counts = @exact.counts()
+  claim result == ((any count in counts { count < 0 }) or not @rows_are_at_most(counts.sum()))
+  claim @is_blank() == (not result and counts.sum() == 0)
+
+  size = @exact.total()
+  @exact.negative_blocks > 0 or @sketches.any(sketch => sketch.has_row_over(size))
 }
 
 // Whether the exact scales are enough to count the offsets from first to last.

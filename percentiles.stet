@@ -78,6 +78,7 @@ pub Percentile is Shown {
 }
 
 pub type NoPercentile =
+  // Every counter is 0, as in a new population.
   | empty
   // Some value has been removed more often than it was inserted.
   | negative_count
@@ -242,8 +243,9 @@ pub fn Population.count_between(self, low: Int, high: Int) -> Estimate {
 // The least value that at least this percent of the population is at or below. So 0 gives the least
 // value of all, 50 the lower median and 100 the greatest.
 //
-// Careful: this only has a meaning if no value's count is negative. It fails if the exact scales
-// show one, but can't see one that's outweighed by others in the same exact block.
+// Careful: this only has a meaning if no value's count is negative. It fails if an exact scale
+// shows one, or if a row of a hashed scale, taken without its signs, adds up to more than the size.
+// Some negative counts show in neither way, so an answer is no proof that there's none.
 pub fn Population.percentile(self, percent: Percent) -> Percentile fails NoPercentile {
   claim never panics
   spec counts = @ladder.exact.counts()
@@ -264,7 +266,7 @@ pub fn Population.percentile(self, percent: Percent) -> Percentile fails NoPerce
       and counts[..block].sum() < nearest_rank(percent, @size()) <= counts[..block + 1].sum()
   }
 
-  if @ladder.exact.negative_blocks > 0 { fail :negative_count }
+  if @ladder.shows_negative_count() { fail :negative_count }
   if @size() == 0 { fail :empty }
 
   found = @ladder.find_rank(nearest_rank(percent, @size()))

@@ -8,13 +8,16 @@
 
 import ./counters { Change, Counter, are_within, changed, difference, is_difference, largest }
 import ./layout { rows }
+import ./totals { RowTotals, carries_fit, growth, row_total, totals_after_change, totals_follow }
 
 pub type Sketch {
   pub readonly key: u64,
   pub readonly columns: Size,
   // The counters are stored a column at a time.
   counters: List<Counter>,
+  totals: RowTotals,
 } where columns >= 1 and counters.size == columns * rows
+  claim @totals.are_of(@counters)
 
 pub Sketch is Equal
 
@@ -22,7 +25,7 @@ pub fn Sketch.new(columns: Size, key: u64) -> Sketch {
   require columns >= 1
   claim result.columns == columns and result.key == key and result.is_blank()
 
-  Sketch { key, columns, counters: List.filled(columns * rows, 0) }
+  Sketch { key, columns, counters: List.filled(columns * rows, 0), totals: RowTotals.new() }
 }
 
 pub fn Sketch.counter_count(self) -> Size { @counters.size }
@@ -44,9 +47,24 @@ pub fn Sketch.add(edit self, block: u64, change: Change) {
           + if at % rows < row { change * weight(@key, @columns, block, at) } else { 0 }
     }
 
-    edit counter = @counters[place(hash, row, @columns)]
-    counter = changed(counter, sign(hash, row) * lean)
+    @add_at(place(hash, row, @columns), row, sign(hash, row) * lean)
   }
+}
+
+// Changes one counter, and its row's total.
+inline fn Sketch.add_at(edit self, at: Size, row: Row, change: Change) {
+  proved require at < @counters.size and at % rows == row
+  claim @is_like(old self)
+  claim @counters == (old @counters).with_item_at(at, (old @counters)[at] + change)
+
+  proof carries_fit(@totals, @counters)
+  counter = @counters[at]
+  amount = growth(counter, change)
+  @counters[at] = changed(counter, change)
+  @totals.add(row, amount)
+
+  proof totals_after_change(old @counters, @counters, at)
+  proof totals_follow(old @totals, @totals, old @counters, @counters, row, amount)
 }
 
 // Returns none if a counter would be too large.
@@ -55,7 +73,16 @@ pub fn Sketch.minus(self, earlier: Sketch) -> Sketch? {
   claim if result is some(net) { net.is_net_of(self, earlier) }
   claim (result is not none) == @is_within(earlier, largest)
 
-  Sketch { key: @key, columns: @columns, counters: try difference(@counters, earlier.counters) }
+  counters = try difference(@counters, earlier.counters)
+  Sketch { key: @key, columns: @columns, totals: RowTotals.of(counters), counters }
+}
+
+// Whether some row's counters, taken without their signs, add up to more than this.
+pub fn Sketch.has_row_over(self, limit: Counter) -> Bool {
+  claim result == not @rows_are_at_most(limit)
+  claim if limit == 0 { result == not @is_blank() }
+
+  @totals.any_exceeds(limit)
 }
 
 // How a pair's count is shared between its two blocks.
@@ -160,11 +187,6 @@ pub spec fn Sketch.is_blank(self) -> Bool {
 
 pub spec fn Sketch.rows_are_at_most(self, limit: Int) -> Bool {
   every row in 0..rows { row_total(@counters, row) <= limit }
-}
-
-// What a row's counters add up to, taken without their signs.
-spec fn row_total(counters: [Int], row: Int) -> Int {
-  range_list(0, counters.size).sum(at => if at % rows == row { counters[at].abs() } else { 0 })
 }
 
 pub spec fn Sketch.is_updated(self, before: Sketch, block: u64, change: Change) -> Bool {

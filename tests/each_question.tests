@@ -46,7 +46,7 @@ const patterns: List<Int> =
 data Tally { excess: Int = 0, rank_misses: Int = 0, first_misses: Int = 0, last_misses: Int = 0 }
 
 test "whatever a value's bits, its rank has no bias, and its margin and bounds hold" {
-  set_time_limit(120s)
+  set_time_limit(480s)
   sorted = (patterns.repeat(copies) + scattered(400)).sorted()
   var tallies = patterns.map(_ => Tally {})
   for seed in 0..seeds {

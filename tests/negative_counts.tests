@@ -103,3 +103,24 @@ test "a few values, at any spacing, are refused just when the true counts say so
     }
   }
 }
+
+// Doubling takes the rows' totals past 2^64, while the size and every exact counter stay 0.
+test "gains and losses of any size are refused, and updates to them leave no trace" {
+  settings = Settings { lowest: 0, highest: (1 << 34) - 1, memory_bytes: 8 << 20 }
+  empty = Population.new(settings)
+  gone = List.filled_by(4096, i => 4 * i)
+  var change = turnover(settings, gone, gone.map(value => value + 2)), doublings = 0
+  loop {
+    expect change.percentile(50) fails :negative_count
+    change = change.minus(empty.minus(change)) catch :too_large { break }
+    doublings += 1
+  }
+
+  expect doublings >= 50 and change.size() == 0 and change.exact_block_size() >= 4 * 4096
+  before = change
+  for value in gone { change.insert(value) }
+  expect change.percentile(50) fails :negative_count
+  for value in gone { change.remove(value) }
+  expect change == before
+  expect change.minus(before).percentile(50) fails :empty
+}
