@@ -44,7 +44,7 @@ demo/main.stet is a longer example.
 - **Errors are in ranks, not values.** Where values are sparse, as at the 0th and 100th percentiles, a percentile's bounds can be far apart.
 - **With a small budget, set `lowest` and `highest`.** If the values fill only a sliver of the range, the estimates stay close, but margins and bounds can take in most of the population. With every Int allowed, that's common at 64 KiB and rare from 256 KiB.
 - **Percentiles need every value's count to be 0 or more.** Counts work either way, and give net changes. `percentile` fails with `negative_count` if an exact scale shows a negative count, or if the counters in some row of a hashed scale, taken without their signs, add up to more than the population's size. Neither can happen to a sound population, and the refusal ends as soon as the missing values are inserted.
-- **An answer is no proof that no count is negative.** One that neither check shows goes unnoticed, and the answer then means nothing, however narrow its bounds. Values cancel each other in a row, so a few losses can hide among many gains: insert 0 to 999 and remove 5,000, and there's still a median. So trust a difference's percentiles only if the first population has everything that's in the second.
+- **An answer is no proof that no count is negative.** One that neither check shows goes unnoticed, and the answer then means nothing, however narrow its bounds. Values cancel each other in a row, so a few losses can hide among many gains: insert 0 to 999 and remove 500 twice, and there's still a median. So trust a difference's percentiles only if the first population has everything that's in the second.
 - **If strangers choose your values,** set `seed` to a random number and keep it from them.
 
 ## How it works

@@ -6,6 +6,8 @@
 // pair leans to the left, and since the scale above gives their sum, that's enough to count both.
 // Where values are spread evenly the halves nearly cancel, and add very little noise to the others.
 
+part proofs/sketch
+
 import ./counters { Change, Counter, are_within, changed, difference, is_difference, largest }
 import ./layout { rows }
 import ./totals { RowTotals, carries_fit, growth, row_total, totals_after_change, totals_follow }

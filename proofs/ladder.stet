@@ -3,6 +3,10 @@
 part of ladder
 
 import ../exact { counters_for }
+import ../sketch {
+  Step, is_sound, larger_factors_weigh_more, sketch_holds_difference, sketch_holds_update,
+  sound_rows_fit, undoing_subtracts, undone, weighted,
+}
 
 // The exact scales take just the counters that a layout allows for them.
 proof fn exact_counters_agree(span: u64, finest: Int) {
@@ -11,4 +15,98 @@ proof fn exact_counters_agree(span: u64, finest: Int) {
   claim exact_counters(span, finest) == counters_for((span >> finest) + 1)
 
   if finest < 63 { exact_counters_agree(span, finest + 1) }
+}
+
+// Whether every counter, exact or hashed, holds just these steps.
+pub spec fn Ladder.holds(self, steps: [Step]) -> Bool {
+  opaque
+
+  (every block, count in @exact.counts() {
+    count == weighted(steps, offset => in_block(block, @sketches.size, offset))
+  })
+    and @exact.counts().sum() == steps.sum(step => step.change)
+    and every scale, sketch in @sketches { sketch.holds(steps, scale) }
+}
+
+spec fn in_block(block: Int, scale: Int, offset: u64) -> Int {
+  if 0 <= scale < 64 and offset >> scale == block { 1 } else { 0 }
+}
+
+pub proof fn update_is_held(before: Ladder, after: Ladder, steps: [Step], step: Step) {
+  require before.holds(steps), after.is_updated(before, step.offset, step.change)
+  claim after.holds(steps + [step])
+
+  prove after.exact.counts().sum() == before.exact.counts().sum() + step.change by {
+    change_adds(
+      before.exact.counts(),
+      after.exact.counts(),
+      step.offset >> after.sketches.size,
+      step.change,
+    )
+  }
+
+  prove every scale, sketch in after.sketches { sketch.holds(steps + [step], scale) } by {
+    sketch_holds_update(before.sketches[scale], sketch, steps, step, scale)
+  }
+}
+
+proof fn change_adds(before: [Int], after: [Int], place: Int, change: Int) {
+  require is_changed_at(before, after, place, change)
+  claim after.sum() == before.sum() + change
+}
+
+pub proof fn difference_is_held(
+  later: Ladder,
+  earlier: Ladder,
+  net: Ladder,
+  kept: [Step],
+  taken: [Step],
+) {
+  require later.holds(kept), earlier.holds(taken), net.is_net_of(later, earlier)
+  claim net.holds(kept + undone(taken))
+
+  steps = kept + undone(taken)
+  sums_subtract(later.exact.counts(), earlier.exact.counts(), net.exact.counts())
+  undoing_subtracts(kept, taken, _ => 1)
+  prove every block, count in net.exact.counts() {
+    count == weighted(steps, offset => in_block(block, net.sketches.size, offset))
+  } by {
+    undoing_subtracts(kept, taken, offset => in_block(block, net.sketches.size, offset))
+  }
+
+  prove every scale, sketch in net.sketches { sketch.holds(steps, scale) } by {
+    sketch_holds_difference(
+      later.sketches[scale],
+      earlier.sketches[scale],
+      sketch,
+      kept,
+      taken,
+      scale,
+    )
+  }
+}
+
+proof fn sums_subtract(later: [Int], earlier: [Int], net: [Int]) {
+  require is_difference(later, earlier, net)
+  claim net.sum() == later.sum() - earlier.sum()
+}
+
+pub proof fn sound_ladders_pass(ladder: Ladder, steps: [Step]) {
+  require ladder.holds(steps), is_sound(steps)
+  claim every count in ladder.exact.counts() { count >= 0 }
+  claim ladder.rows_are_at_most(steps.sum(step => step.change))
+
+  prove every block, count in ladder.exact.counts() { count >= 0 } by {
+    larger_factors_weigh_more(
+      steps,
+      _ => 0,
+      offset => in_block(block, ladder.sketches.size, offset),
+    )
+  }
+
+  prove every scale, sketch in ladder.sketches {
+    sketch.rows_are_at_most(steps.sum(step => step.change))
+  } by {
+    sound_rows_fit(sketch, steps, scale)
+  }
 }

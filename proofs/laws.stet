@@ -4,6 +4,8 @@
 part of percentiles
 
 import ../exact { counts_determine_scales }
+import ../ladder { difference_is_held, sound_ladders_pass, update_is_held }
+import ../sketch { Step, count_of, undone }
 
 data Update { value: Int, is_insertion: Bool }
 
@@ -192,4 +194,99 @@ fn size_is_true(settings: Settings, updates: [Update]) -> Int {
   }
 
   population_after(settings, updates).size()
+}
+
+// The updates, as the ladder sees them.
+spec fn steps_of(settings: Settings, updates: [Update]) -> [Step] {
+  updates.map(update => update.step(settings))
+}
+
+spec fn Update.step(self, settings: Settings) -> Step {
+  Step { offset: u64(max(@value - settings.lowest, 0)), change: @change() }
+}
+
+// Like `population_after`, with a claim about the hashed scales too.
+fn replay(settings: Settings, updates: [Update]) -> Population {
+  claim if succeeds {
+    result.settings == settings
+      and result.ladder.holds(steps_of(settings, updates))
+      and every update in updates { settings.lowest <= update.value <= settings.highest }
+  }
+
+  var population = Population.new(settings)
+  for done, update in updates {
+    invariant population.settings == settings
+    invariant population.ladder.holds(steps_of(settings, updates[..done]))
+
+    spec before = population.ladder
+    population.apply(update)
+    proof update_is_held(
+      before,
+      population.ladder,
+      steps_of(settings, updates[..done]),
+      update.step(settings),
+    )
+  }
+
+  population
+}
+
+proof fn steps_count_alike(settings: Settings, updates: [Update]) {
+  require every update in updates { settings.lowest <= update.value <= settings.highest }
+
+  spec steps = steps_of(settings, updates)
+  claim steps.sum(step => step.change) == true_count(updates, Int.min_value(), Int.max_value())
+  claim every offset: u64 {
+    value = settings.lowest + offset
+    count_of(steps, offset)
+      == if value > settings.highest { 0 } else { true_count(updates, value, value) }
+  }
+}
+
+// A population that has some values, and no negative count, always has a percentile.
+fn sound_populations_are_answered(settings: Settings, updates: [Update], percent: Percent) -> Bool {
+  proved require every value: Int { true_count(updates, value, value) >= 0 }
+  proved require true_count(updates, Int.min_value(), Int.max_value()) > 0
+  claim if succeeds { result }
+
+  population = replay(settings, updates)
+  proof steps_count_alike(settings, updates)
+  proof sound_ladders_pass(population.ladder, steps_of(settings, updates))
+  _ = population.percentile(percent) catch _ { return false }
+  true
+}
+
+// So does a difference, if the first population has everything that's in the second, and more.
+fn sound_differences_are_answered(
+  settings: Settings,
+  first: [Update],
+  second: [Update],
+  percent: Percent,
+) -> Bool {
+  proved require every value: Int {
+    true_count(first, value, value) >= true_count(second, value, value)
+  }
+
+  proved require true_count(first, Int.min_value(), Int.max_value())
+    > true_count(second, Int.min_value(), Int.max_value())
+  claim if succeeds { result }
+
+  larger = replay(settings, first)
+  smaller = replay(settings, second)
+  net = larger.minus(smaller)
+  proof {
+    steps_count_alike(settings, first)
+    steps_count_alike(settings, second)
+    kept = steps_of(settings, first)
+    taken = steps_of(settings, second)
+    difference_is_held(larger.ladder, smaller.ladder, net.ladder, kept, taken)
+    prove every offset: u64 {
+      count_of(kept + undone(taken), offset) == count_of(kept, offset) - count_of(taken, offset)
+    }
+
+    sound_ladders_pass(net.ladder, kept + undone(taken))
+  }
+
+  _ = net.percentile(percent) catch _ { return false }
+  true
 }

@@ -124,3 +124,28 @@ test "gains and losses of any size are refused, and updates to them leave no tra
   expect change == before
   expect change.minus(before).percentile(50) fails :empty
 }
+
+type Budget = Int where 5200 <= it <= 40_000
+
+test "with any settings, there's a percentile once every missing value has been inserted" (
+  first: Int,
+  others: [Int],
+  missing: [Int],
+  memory_bytes: Budget,
+  seed: Int,
+  percent: Percent,
+) {
+  all = ([first] + others + missing).sorted()
+  settings = Settings { lowest: all[0], highest: all[all.size - 1], memory_bytes, seed }
+  var population = population_of(settings, [first] + others)
+  answer = population.percentile(percent)
+  for value in missing { population.remove(value) }
+  for value in missing { population.insert(value) }
+  expect population.percentile(percent) == answer
+}
+
+// README.md gives this as its example of the limit.
+test "a negative count that neither check shows goes unnoticed" {
+  change = turnover(Settings {}, [500, 500], List.filled_by(1000, i => i))
+  expect not change.percentile(50).is_exact
+}
