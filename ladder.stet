@@ -174,6 +174,7 @@ fn Ladder.search(self, block: Size, rank: Int) -> u64 {
 
   var offset = u64(block) << @sketches.size, count = @exact.count_in(block), remaining = rank
   for scale in reverse 0..@sketches.size {
+    // The search never leaves its exact block.
     invariant offset <= @span and offset >> @sketches.size == block
 
     // This stays short of 256 counters, which is where an Int would overflow.

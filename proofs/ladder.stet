@@ -67,7 +67,6 @@ pub proof fn difference_is_held(
 
   steps = kept + undone(taken)
   sums_subtract(later.exact.counts(), earlier.exact.counts(), net.exact.counts())
-  undoing_subtracts(kept, taken, _ => 1)
   prove every block, count in net.exact.counts() {
     count == weighted(steps, offset => in_block(block, net.sketches.size, offset))
   } by {

@@ -215,7 +215,6 @@ fn replay(settings: Settings, updates: [Update]) -> Population {
 
   var population = Population.new(settings)
   for done, update in updates {
-    invariant population.settings == settings
     invariant population.ladder.holds(steps_of(settings, updates[..done]))
 
     spec before = population.ladder

@@ -26,14 +26,10 @@ pub proof fn larger_factors_weigh_more(steps: [Step], low: fn(u64) -> Int, high:
   if steps.size > 0 {
     first = steps[0].offset
     rest = steps.filter(step => step.offset != first)
-    prove every offset: u64 {
-      count_of(rest, offset) == if offset == first { 0 } else { count_of(steps, offset) }
-    }
 
     takes_out(steps, first, low)
     takes_out(steps, first, high)
     larger_factors_weigh_more(rest, low, high)
-    prove count_of(steps, first) * low(first) <= count_of(steps, first) * high(first)
   }
 }
 
@@ -49,8 +45,6 @@ pub spec fn undone(steps: [Step]) -> [Step] {
 
 pub proof fn undoing_subtracts(kept: [Step], taken: [Step], factor: fn(u64) -> Int) {
   claim weighted(kept + undone(taken), factor) == weighted(kept, factor) - weighted(taken, factor)
-
-  prove weighted(undone(taken), factor) == -weighted(taken, factor)
 }
 
 type Scale = Int where 0 <= it < 64
@@ -82,13 +76,6 @@ pub proof fn sketch_holds_difference(
 ) {
   require later.holds(kept, scale), earlier.holds(taken, scale), net.is_net_of(later, earlier)
   claim net.holds(kept + undone(taken), scale)
-
-  prove every at in 0..net.counters.size {
-    net.counters[at]
-      == weighted(kept + undone(taken), offset => weight(net.key, net.columns, offset >> scale, at))
-  } by {
-    undoing_subtracts(kept, taken, offset => weight(net.key, net.columns, offset >> scale, at))
-  }
 }
 
 // What a counter is multiplied by in a row's total.
@@ -134,18 +121,6 @@ proof fn total_is_shared(sketch: Sketch, steps: [Step], scale: Scale, row: Row) 
       step.change,
       at => sketch.sign_in(row, at) * weight(sketch.key, sketch.columns, step.offset >> scale, at),
       at => sketch.term(scale, row, step, at),
-    )
-  }
-
-  prove every at in places {
-    sketch.sign_in(row, at) * sketch.counters[at]
-      == steps.sum(step => sketch.term(scale, row, step, at))
-  } by {
-    sum_scaled(
-      steps,
-      sketch.sign_in(row, at),
-      step => step.change * weight(sketch.key, sketch.columns, step.offset >> scale, at),
-      step => sketch.term(scale, row, step, at),
     )
   }
 
