@@ -48,16 +48,16 @@ demo/main.stet is a longer example.
 - **If strangers choose your values,** set `seed` to a random number and keep it from them.
 
 ## How it works
-Scale k cuts the range into blocks of 2^k values, and each update is counted at every scale. From the coarsest down, a scale gets one counter for each block if that fits in its share of the memory, and passes on what it doesn't need. The finer scales are signed sketches of five rows, which hold the difference between the two halves of each larger block. A question starts from an exact block and halves it, a scale at a time. Its margin is the worst result of repeating those steps 99 times on the sketches' noise alone. A sketch with fewer than eight counters in a row can hide its own noise, so there the margins are more cautious. Each sketch keeps running totals of its rows, so checking them takes a percentile no longer with a large budget.
+Scale k cuts the range into blocks of 2^k values, and each update is counted at every scale. From the coarsest down, a scale gets one counter for each block if that fits in its share of the memory, and passes on what it doesn't need. The finer scales are signed sketches of five rows, which hold the difference between the two halves of each larger block. A question starts from an exact block and halves it, a scale at a time. Its margin is the worst result of repeating those steps 99 times on the sketches' noise alone. A sketch with fewer than eight counters in a row can hide its own noise, so there the margins are more cautious. Each sketch keeps running totals of its rows, so a percentile can check them without reading every counter.
 
 bench/main.stet inserts ten million log-normal file sizes and removes half of them. On one core of a shared server:
 
 | Range | Memory | Update | Rank | Percentile | Mean rank error | Mean margin |
 |-|-|-:|-:|-:|-:|-:|
-| 0 to 2^40 | 64 KiB | 0.4 µs | 60 µs | 60 µs | 501 | 7,277 |
-| 0 to 2^40 | 1 MiB | 0.3 µs | 60 µs | 60 µs | 25 | 97 |
-| 0 to 2^40 | 64 MiB | 1 µs | 210 µs | 65 µs | 1 | 5 |
-| Every Int | 1 MiB | 0.6 µs | 120 µs | 105 µs | 39 | 142 |
+| 0 to 2^40 | 64 KiB | 0.9 µs | 90 µs | 95 µs | 501 | 7,277 |
+| 0 to 2^40 | 1 MiB | 0.9 µs | 100 µs | 130 µs | 25 | 97 |
+| 0 to 2^40 | 64 MiB | 1.9 µs | 255 µs | 135 µs | 1 | 5 |
+| Every Int | 1 MiB | 1.6 µs | 180 µs | 250 µs | 39 | 142 |
 
 ## What's proved
 The rules about several calls are in proofs/laws.stet, and the rest are claims in percentiles.stet.
@@ -67,12 +67,17 @@ The rules about several calls are in proofs/laws.stet, and the rest are claims i
 - Every population's counters, at 8 bytes each, fit in `memory_bytes`, and a scale is exact if it would fit in an equal share of that. With `lowest` at most `highest`, 5,200 bytes are always accepted.
 - After any updates to a new population, its size is right, and so is any rank, range count or percentile that says it's exact.
 - A range that's made of whole exact blocks says that it's exact.
+- `percentile` fails with `negative_count` just when an exact block's count is negative, or a hashed row, taken without its signs, adds up to more than the size.
+- It fails with `empty` just when the population is equal to a new one with the same settings.
+- After any updates to a new population that leave some values and no negative count, there's a percentile, whatever the settings and the seed. The same goes for the difference of two populations that were built by updates, if the first has everything that's in the second, and more.
 - Any percentile and its bounds are in range, and in the exact block that holds the true value.
 - A snapshot can be subtracted after any list of updates, and that gives just what a new population with the same settings would hold after them.
 - `minus` fails just when the settings differ, or a counter would be more than 2^54 from 0.
 - Every call ends. None panics, whatever the counts and their signs, apart from the one case below.
 
 The proofs don't cover running out of memory, and they say nothing of how close an estimate is within an exact block.
+
+"None panics" doesn't mean that these calls pass under a `must not panic` of your own. Stet refuses `insert`, `remove` and `minus` there, and may refuse `rank`, `count_between` and `percentile` too. Use `must only panic explicitly`, under which they all pass.
 
 ## What's checked at run time
 `insert` and `remove` panic if a counter would be more than 2^55 from 0. An update moves a counter by at most 1, so that takes over 2^54 of them after `new` or `minus`, which is more than fifty years at ten million a second.

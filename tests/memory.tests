@@ -3,7 +3,7 @@
 import percentiles { Population, Settings }
 import sim
 
-// What the budget doesn't cover: a few dozen bytes for each of up to 65 scales.
+// What the budget doesn't cover: 96 bytes for each of up to 65 scales.
 const bookkeeping = 65 * 96
 
 test "a difference at the default settings takes no more than 1 MiB" {
