@@ -54,10 +54,10 @@ bench/main.stet inserts ten million log-normal file sizes and removes half of th
 
 | Range | Memory | Update | Rank | Percentile | Mean rank error | Mean margin |
 |-|-|-:|-:|-:|-:|-:|
-| 0 to 2^40 | 64 KiB | 0.9 µs | 90 µs | 95 µs | 501 | 7,277 |
-| 0 to 2^40 | 1 MiB | 0.9 µs | 100 µs | 130 µs | 25 | 97 |
-| 0 to 2^40 | 64 MiB | 1.9 µs | 255 µs | 135 µs | 1 | 5 |
-| Every Int | 1 MiB | 1.6 µs | 180 µs | 250 µs | 39 | 142 |
+| 0 to 2^40 | 64 KiB | 1 µs | 90 µs | 95 µs | 501 | 7,277 |
+| 0 to 2^40 | 1 MiB | 1 µs | 100 µs | 130 µs | 25 | 97 |
+| 0 to 2^40 | 64 MiB | 2 µs | 255 µs | 135 µs | 1 | 5 |
+| Every Int | 1 MiB | 1.7 µs | 180 µs | 250 µs | 39 | 142 |
 
 ## What's proved
 The rules about several calls are in proofs/laws.stet, and the rest are claims in percentiles.stet.
