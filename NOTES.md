@@ -15,6 +15,15 @@ There are no open questions about the spec.
 7. If I have some values and none has a negative count, I always get a percentile, whatever the
    settings and the seed.
 8. A population is called empty only if it's equal to a new one with the same settings.
+9. Whatever I save loads as an equal population, if my limit allows it.
+10. However I split the updates among populations, and in whatever order I add those up, I get the
+    population that was given them all, unless a sum is too large.
+11. No bytes can make loading panic, hang or take more for counters than I allowed, and no call on
+    what they load as can panic or hang.
+12. Equal populations save as the same bytes, and later releases load today's bytes with the same
+    answers.
+
+Sums and loaded populations keep all of these, and take no more memory than a new one.
 
 ## Other rules
 - A value that isn't there may be removed. Its count goes below zero until it's inserted.
@@ -27,8 +36,16 @@ There are no open questions about the spec.
   outside is cut to fit.
 - A percent has up to six decimal places, and a percentile is never interpolated between two values.
 - A percentile is only called exact if every scale is.
-- `minus` fails if a counter would be more than 2^54 from 0, so that later answers can't overflow.
-  Updates can carry on from there, and panic only if a counter would be more than 2^55 from 0.
+- `minus`, `plus`, `save` and `load` fail if a counter would be more than 2^54 from 0, so that later
+  answers can't overflow. That includes the counters of the coarser exact scales, such as the size,
+  though they aren't saved. Updates can carry on from there, and panic only if a counter would be
+  more than 2^55 from 0.
+- Only a sum's own counters decide whether it's too large, so one order of adding can fail where
+  another doesn't.
+- The limit on loading is compared with `bytes_used`, not with the budget. It may be any Int, and
+  nothing loads under 8.
+- Saved settings that a new population would refuse have no counters to measure, so they're `damaged`
+  under any limit.
 - A budget too small to give each hashed scale ten counters is refused. One larger than the machine
   can supply isn't, and runs out of memory if the range is wide enough to use it. That's the caller's
-  concern.
+  concern, and so is a limit on loading that's larger than the machine can supply.
