@@ -9,8 +9,8 @@ pub const ceiling = 1 << 55
 
 pub type Counter = Int where -ceiling <= it <= ceiling
 
-// Each subtraction can double a counter, so they stop here. It then takes over 2^54 updates to pass
-// the ceiling, which is more than fifty years at ten million a second.
+// Each sum or difference can double a counter, so they stop here. It then takes over 2^54 updates
+// to pass the ceiling, which is more than fifty years at ten million a second.
 pub const largest = 1 << 54
 
 // Whether a number is no further from 0 than a sum of this many counters can be.
@@ -44,6 +44,23 @@ pub fn difference(later: [Counter], earlier: [Counter]) -> List<Counter>? {
   counters
 }
 
+// Adds each counter to its partner. Returns none if a result would be too large.
+pub fn merge(these: [Counter], those: [Counter]) -> List<Counter>? {
+  require these.size == those.size
+  claim if result is some(both) { is_merge(these, those, both) }
+  claim (result is not none) == can_merge(these, those, largest)
+
+  var counters = List<Counter>()
+  counters.reserve_exact(these.size)
+  for at, count in these {
+    sum = count + those[at]
+    if sum < -largest or sum > largest { return none }
+    counters.push(sum)
+  }
+
+  counters
+}
+
 pub spec fn is_difference(later: [Int], earlier: [Int], net: [Int]) -> Bool {
   later.size == net.size
     and earlier.size == net.size
@@ -54,4 +71,16 @@ pub spec fn is_difference(later: [Int], earlier: [Int], net: [Int]) -> Bool {
 pub spec fn are_within(these: [Int], those: [Int], distance: Int) -> Bool {
   these.size == those.size
     and every at in 0..these.size { -distance <= these[at] - those[at] <= distance }
+}
+
+pub spec fn is_merge(these: [Int], those: [Int], both: [Int]) -> Bool {
+  these.size == both.size
+    and those.size == both.size
+    and every at in 0..both.size { both[at] == these[at] + those[at] }
+}
+
+// Whether each counter and its partner add up to no further from 0 than the limit.
+pub spec fn can_merge(these: [Int], those: [Int], limit: Int) -> Bool {
+  these.size == those.size
+    and every at in 0..these.size { -limit <= these[at] + those[at] <= limit }
 }

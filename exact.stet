@@ -5,7 +5,8 @@
 part proofs/exact
 
 import ./counters {
-  Change, Counter, are_within, changed, difference, is_difference, is_sum_of, largest,
+  Change, Counter, are_within, can_merge, changed, difference, is_difference, is_merge, is_sum_of,
+  largest, merge,
 }
 
 pub type ExactScales {
@@ -101,6 +102,26 @@ pub fn ExactScales.minus(self, earlier: ExactScales) -> ExactScales? {
   ExactScales { levels, negative_blocks }
 }
 
+// Returns none if a counter would be too large.
+pub fn ExactScales.plus(self, other: ExactScales) -> ExactScales? {
+  require @blocks() == other.blocks()
+  claim if result is some(both) { is_merge(@counts(), other.counts(), both.counts()) }
+  claim (result is not none) == @can_merge(other, largest)
+
+  proof shapes_agree(@levels, other.levels)
+  var levels = List<List<Counter>>()
+  levels.reserve_exact(@levels.size)
+  for scale, level in @levels {
+    invariant levels.size == scale
+    invariant every k in 0..scale { is_merge(@levels[k], other.levels[k], levels[k]) }
+
+    levels.push(try merge(level, other.levels[scale]))
+  }
+
+  negative_blocks = levels[0].count(count => count < 0)
+  ExactScales { levels, negative_blocks }
+}
+
 // The count of all the blocks before this one, which takes at most one counter from each scale.
 pub fn ExactScales.count_before(self, block: Size) -> Int {
   require block < @blocks()
@@ -152,6 +173,11 @@ pub spec fn ExactScales.counts(self) -> [Int] { @levels[0] }
 pub spec fn ExactScales.is_within(self, other: ExactScales, distance: Int) -> Bool {
   @levels.size == other.levels.size
     and every scale, level in @levels { are_within(level, other.levels[scale], distance) }
+}
+
+pub spec fn ExactScales.can_merge(self, other: ExactScales, limit: Int) -> Bool {
+  @levels.size == other.levels.size
+    and every scale, level in @levels { can_merge(level, other.levels[scale], limit) }
 }
 
 // The counters that it takes for this many blocks, and for all the scales above them.

@@ -12,7 +12,7 @@
 part proofs/ladder
 
 import random
-import ./counters { Change, Counter, is_difference, is_sum_of, largest }
+import ./counters { Change, Counter, is_difference, is_merge, is_sum_of, largest }
 import ./exact { ExactScales, is_changed_at }
 import ./layout { Layout, exact_counters, rows }
 import ./sketch { Lean, Sketch }
@@ -93,6 +93,18 @@ pub fn Ladder.minus(self, earlier: Ladder) -> Ladder? {
   sketches.reserve_exact(@sketches.size)
   for scale, sketch in @sketches { sketches.push(try sketch.minus(earlier.sketches[scale])) }
   Ladder { span: @span, exact: try @exact.minus(earlier.exact), sketches }
+}
+
+// Returns none if a counter would be too large.
+pub fn Ladder.plus(self, other: Ladder) -> Ladder? {
+  proved require @is_like(other)
+  claim if result is some(both) { both.is_merge_of(self, other) }
+  claim (result is not none) == @can_merge(other, largest)
+
+  var sketches = List<Sketch>()
+  sketches.reserve_exact(@sketches.size)
+  for scale, sketch in @sketches { sketches.push(try sketch.plus(other.sketches[scale])) }
+  Ladder { span: @span, exact: try @exact.plus(other.exact), sketches }
 }
 
 // Whether the counters prove that some offset's count is negative. If none is, each offset adds its
@@ -331,5 +343,25 @@ pub spec fn Ladder.is_net_of(self, later: Ladder, earlier: Ladder) -> Bool {
     and is_difference(later.exact.counts(), earlier.exact.counts(), @exact.counts())
     and every scale, sketch in @sketches {
       sketch.is_net_of(later.sketches[scale], earlier.sketches[scale])
+    }
+}
+
+// Whether each counter and the other ladder's add up to no further from 0 than the limit.
+pub spec fn Ladder.can_merge(self, other: Ladder, limit: Int) -> Bool {
+  opaque
+
+  @exact.can_merge(other.exact, limit)
+    and @sketches.size == other.sketches.size
+    and every scale, sketch in @sketches { sketch.can_merge(other.sketches[scale], limit) }
+}
+
+pub spec fn Ladder.is_merge_of(self, one: Ladder, other: Ladder) -> Bool {
+  @span == one.span
+    and @sketches.size == one.sketches.size
+    and @span == other.span
+    and @sketches.size == other.sketches.size
+    and is_merge(one.exact.counts(), other.exact.counts(), @exact.counts())
+    and every scale, sketch in @sketches {
+      sketch.is_merge_of(one.sketches[scale], other.sketches[scale])
     }
 }

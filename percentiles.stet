@@ -106,6 +106,20 @@ SubtractionError is Shown {
   }
 }
 
+pub type AdditionError =
+  | different_settings
+  // A counter would be more than 2^54 from 0.
+  | too_large
+
+AdditionError is Shown {
+  fn text(self) -> Text {
+    match self {
+      :different_settings => "only populations with the same settings can be added"
+      :too_large => "the sum has a count that's too large"
+    }
+  }
+}
+
 // A copy of a Population is a snapshot of it.
 pub type Population { pub readonly settings: Settings, ladder: Ladder }
   claim @ladder.span == @settings.highest - @settings.lowest
@@ -196,6 +210,23 @@ pub fn Population.minus(self, earlier: Population) -> Population fails Subtracti
   if @settings != earlier.settings { fail :different_settings }
 
   ladder = @ladder.minus(earlier.ladder) else fail :too_large
+  Population { settings: @settings, ladder }
+}
+
+// The population that holds the updates of both. Either may have negative counts, and the settings
+// have to be the same.
+pub fn Population.plus(self, other: Population) -> Population fails AdditionError {
+  claim never panics
+  claim if succeeds {
+    result.settings == @settings and result.ladder.is_merge_of(@ladder, other.ladder)
+  }
+
+  claim (fails :different_settings) == (@settings != other.settings)
+  claim succeeds == (@settings == other.settings and @ladder.can_merge(other.ladder, 1 << 54))
+
+  if @settings != other.settings { fail :different_settings }
+
+  ladder = @ladder.plus(other.ladder) else fail :too_large
   Population { settings: @settings, ladder }
 }
 

@@ -8,7 +8,10 @@
 
 part proofs/sketch
 
-import ./counters { Change, Counter, are_within, changed, difference, is_difference, largest }
+import ./counters {
+  Change, Counter, are_within, can_merge, changed, difference, is_difference, is_merge, largest,
+  merge,
+}
 import ./layout { rows }
 import ./totals { RowTotals, carries_fit, growth, row_total, totals_after_change, totals_follow }
 
@@ -76,6 +79,16 @@ pub fn Sketch.minus(self, earlier: Sketch) -> Sketch? {
   claim (result is not none) == @is_within(earlier, largest)
 
   counters = try difference(@counters, earlier.counters)
+  Sketch { key: @key, columns: @columns, totals: RowTotals.of(counters), counters }
+}
+
+// Returns none if a counter would be too large.
+pub fn Sketch.plus(self, other: Sketch) -> Sketch? {
+  require @is_like(other)
+  claim if result is some(both) { both.is_merge_of(self, other) }
+  claim (result is not none) == @can_merge(other, largest)
+
+  counters = try merge(@counters, other.counters)
   Sketch { key: @key, columns: @columns, totals: RowTotals.of(counters), counters }
 }
 
@@ -205,4 +218,12 @@ pub spec fn Sketch.is_net_of(self, later: Sketch, earlier: Sketch) -> Bool {
   @is_like(later)
     and @is_like(earlier)
     and is_difference(later.counters, earlier.counters, @counters)
+}
+
+pub spec fn Sketch.can_merge(self, other: Sketch, limit: Int) -> Bool {
+  can_merge(@counters, other.counters, limit)
+}
+
+pub spec fn Sketch.is_merge_of(self, one: Sketch, other: Sketch) -> Bool {
+  @is_like(one) and @is_like(other) and is_merge(one.counters, other.counters, @counters)
 }

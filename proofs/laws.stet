@@ -65,6 +65,29 @@ fn subtraction_leaves_later_updates(snapshot: Population, updates: [Update]) -> 
   net == fresh
 }
 
+// Adding a population is the same as making its updates, unless the sum is too large. Since the
+// order of updates doesn't matter, neither does how they're split or how the parts are added up.
+fn addition_makes_the_updates(first: Population, updates: [Update]) -> Bool {
+  claim succeeds == every update in updates {
+    first.settings.lowest <= update.value <= first.settings.highest
+  }
+
+  claim if succeeds { result }
+
+  var whole = copy first, second = Population.new(first.settings)
+  for update in updates {
+    invariant whole.settings == first.settings and second.settings == first.settings
+    invariant whole.ladder.is_merge_of(first.ladder, second.ladder)
+
+    whole.apply(update)
+    second.apply(update)
+  }
+
+  sum = first.plus(second) catch reason { return reason is :too_large }
+  proof counts_determine_scales(sum.ladder.exact, whole.ladder.exact)
+  sum == whole
+}
+
 // A population is called empty just when it's equal to a new one with the same settings.
 fn empty_means_new(population: Population, percent: Percent) -> Bool {
   claim succeeds and result

@@ -35,3 +35,11 @@ test "however a population is made it keeps to its budget, and using it takes no
 
   expect in_use == 0
 }
+
+test "a sum takes no more than a new population" (a: Int, b: Int, memory_bytes: Budget) {
+  settings = Settings { lowest: min(a, b), highest: max(a, b), memory_bytes }
+  var population = Population.new(settings)
+  limit = sim.bytes_allocated(() => { population = Population.new(settings) })
+  population.insert(a)
+  expect sim.bytes_allocated(() => { population = population.plus(population) }) <= limit
+}
