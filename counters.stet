@@ -26,6 +26,10 @@ pub inline fn changed(counter: Counter, change: Change) -> Counter {
 
 pub fn counter_is_full() -> never { panic("a counter can't be more than 2^55 from 0") }
 
+pub fn has_too_large(counters: [Counter]) -> Bool {
+  counters.any(counter => counter.abs() > largest)
+}
+
 // Subtracts each counter from its partner. Returns none if a result would be too large.
 pub fn difference(later: [Counter], earlier: [Counter]) -> List<Counter>? {
   require later.size == earlier.size

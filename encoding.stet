@@ -11,6 +11,8 @@ import ./counters { Counter }
 // The code that ends a list early.
 const rest_are_zero = 0
 
+pub fn put_int(edit out: List<u8>, number: Int) { out.put_le64(u64.wrap(number)) }
+
 pub fn put_varint(edit out: List<u8>, number: Int) {
   require number >= 0
 

@@ -5,9 +5,10 @@
 part proofs/exact
 
 import ./counters {
-  Change, Counter, are_within, can_merge, changed, difference, is_difference, is_merge, is_sum_of,
-  largest, merge,
+  Change, Counter, are_within, can_merge, changed, difference, has_too_large, is_difference,
+  is_merge, is_sum_of, largest, merge,
 }
+import ./encoding { put_counters }
 
 pub type ExactScales {
   // The finest scale is first, and the last has a single counter.
@@ -121,6 +122,11 @@ pub fn ExactScales.plus(self, other: ExactScales) -> ExactScales? {
   negative_blocks = levels[0].count(count => count < 0)
   ExactScales { levels, negative_blocks }
 }
+
+pub fn ExactScales.is_too_large(self) -> Bool { @levels.any(level => has_too_large(level)) }
+
+// Only the finest scale is saved, since the others follow from it.
+pub fn ExactScales.save(self, edit out: List<u8>) { put_counters(edit out, @levels[0]) }
 
 // The count of all the blocks before this one, which takes at most one counter from each scale.
 pub fn ExactScales.count_before(self, block: Size) -> Int {

@@ -107,6 +107,16 @@ pub fn Ladder.plus(self, other: Ladder) -> Ladder? {
   Ladder { span: @span, exact: try @exact.plus(other.exact), sketches }
 }
 
+pub fn Ladder.is_too_large(self) -> Bool {
+  @exact.is_too_large() or @sketches.any(sketch => sketch.is_too_large())
+}
+
+// Writes the counters, from the finest scale up.
+pub fn Ladder.save(self, edit out: List<u8>) {
+  for sketch in @sketches { sketch.save(edit out) }
+  @exact.save(edit out)
+}
+
 // Whether the counters prove that some offset's count is negative. If none is, each offset adds its
 // count to one counter of a row, with some sign, so no row can add up to more than the size.
 pub fn Ladder.shows_negative_count(self) -> Bool {

@@ -10,6 +10,8 @@ must terminate
 part proofs/laws
 
 import ./counters { Change, counter_is_full }
+import ./encoding { put_int, put_varint }
+import ./envelope
 import ./ladder { Ladder }
 import ./layout
 
@@ -120,6 +122,14 @@ AdditionError is Shown {
   }
 }
 
+pub type SaveError =
+  // A counter is more than 2^54 from 0.
+  | too_large
+
+SaveError is Shown {
+  fn text(self) -> Text { "the population has a count that's too large to save" }
+}
+
 // A copy of a Population is a snapshot of it.
 pub type Population { pub readonly settings: Settings, ladder: Ladder }
   claim @ladder.span == @settings.highest - @settings.lowest
@@ -130,6 +140,9 @@ pub type Population { pub readonly settings: Settings, ladder: Ladder }
 pub Population is Equal
 
 const counter_bytes = 8
+
+// FORMAT.md describes this version, which later releases have to go on loading.
+const format_version = 1
 
 pub fn Population.new(settings: Settings = Settings {}) -> Population fails SettingsError {
   claim never panics
@@ -230,6 +243,18 @@ pub fn Population.plus(self, other: Population) -> Population fails AdditionErro
   Population { settings: @settings, ladder }
 }
 
+// The population as bytes, which are the same for any that's equal to it. They give away the seed.
+pub fn Population.save(self) -> List<u8> fails SaveError {
+  claim never panics
+
+  if @ladder.is_too_large() { fail :too_large }
+
+  var body = List<u8>()
+  @settings.save(edit body)
+  @ladder.save(edit body)
+  envelope.seal(format_version, body)
+}
+
 // The number of insertions less the number of removals. It's always exact.
 pub fn Population.size(self) -> Int {
   claim never panics
@@ -319,6 +344,13 @@ fn nearest_rank(percent: Percent, size: Int) -> Int {
 
   whole: Percent = 100
   max(1, Int((i128(size) * percent.units + whole.units - 1) / whole.units))
+}
+
+fn Settings.save(self, edit out: List<u8>) {
+  put_int(edit out, @lowest)
+  put_int(edit out, @highest)
+  put_int(edit out, @seed)
+  put_varint(edit out, @memory_bytes)
 }
 
 fn Settings.value_at(self, offset: u64) -> Int {

@@ -9,9 +9,10 @@
 part proofs/sketch
 
 import ./counters {
-  Change, Counter, are_within, can_merge, changed, difference, is_difference, is_merge, largest,
-  merge,
+  Change, Counter, are_within, can_merge, changed, difference, has_too_large, is_difference,
+  is_merge, largest, merge,
 }
+import ./encoding { put_counters }
 import ./layout { rows }
 import ./totals { RowTotals, carries_fit, growth, row_total, totals_after_change, totals_follow }
 
@@ -91,6 +92,10 @@ pub fn Sketch.plus(self, other: Sketch) -> Sketch? {
   counters = try merge(@counters, other.counters)
   Sketch { key: @key, columns: @columns, totals: RowTotals.of(counters), counters }
 }
+
+pub fn Sketch.is_too_large(self) -> Bool { has_too_large(@counters) }
+
+pub fn Sketch.save(self, edit out: List<u8>) { put_counters(edit out, @counters) }
 
 // Whether some row's counters, taken without their signs, add up to more than this.
 pub fn Sketch.has_row_over(self, limit: Counter) -> Bool {
