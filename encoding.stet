@@ -13,6 +13,11 @@ const rest_are_zero = 0
 
 pub fn put_int(edit out: List<u8>, number: Int) { out.put_le64(u64.wrap(number)) }
 
+pub fn read_int(edit input: Cursor) -> Int? {
+  bits = input.le64() catch _ { return none }
+  Int.wrap(bits)
+}
+
 pub fn put_varint(edit out: List<u8>, number: Int) {
   require number >= 0
 

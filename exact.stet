@@ -4,11 +4,12 @@
 
 part proofs/exact
 
+import cursor { Cursor }
 import ./counters {
   Change, Counter, are_within, can_merge, changed, difference, has_too_large, is_difference,
   is_merge, is_sum_of, largest, merge,
 }
-import ./encoding { put_counters }
+import ./encoding { put_counters, read_counters }
 
 pub type ExactScales {
   // The finest scale is first, and the last has a single counter.
@@ -127,6 +128,31 @@ pub fn ExactScales.is_too_large(self) -> Bool { @levels.any(level => has_too_lar
 
 // Only the finest scale is saved, since the others follow from it.
 pub fn ExactScales.save(self, edit out: List<u8>) { put_counters(edit out, @levels[0]) }
+
+// Returns none if the input is malformed, or if a counter at any scale would be too large.
+pub fn ExactScales.load(edit input: Cursor, blocks: Size) -> ExactScales? {
+  require blocks >= 1
+
+  var levels: List<List<Counter>> = [try read_counters(edit input, blocks)]
+  while levels[levels.size - 1].size > 1 { levels.push(try level_above(levels[levels.size - 1])) }
+
+  negative_blocks = levels[0].count(count => count < 0)
+  ExactScales { levels, negative_blocks }
+}
+
+// Returns none if a counter would be too large.
+fn level_above(finer: [Counter]) -> List<Counter>? {
+  size = (finer.size + 1) / 2
+  var coarser = List<Counter>()
+  coarser.reserve_exact(size)
+  for at in 0..size {
+    sum = finer[2 * at] + if 2 * at + 1 < finer.size { finer[2 * at + 1] } else { 0 }
+    if sum < -largest or sum > largest { return none }
+    coarser.push(sum)
+  }
+
+  coarser
+}
 
 // The count of all the blocks before this one, which takes at most one counter from each scale.
 pub fn ExactScales.count_before(self, block: Size) -> Int {

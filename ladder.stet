@@ -11,6 +11,7 @@
 
 part proofs/ladder
 
+import cursor { Cursor }
 import random
 import ./counters { Change, Counter, is_difference, is_merge, is_sum_of, largest }
 import ./exact { ExactScales, is_changed_at }
@@ -115,6 +116,20 @@ pub fn Ladder.is_too_large(self) -> Bool {
 pub fn Ladder.save(self, edit out: List<u8>) {
   for sketch in @sketches { sketch.save(edit out) }
   @exact.save(edit out)
+}
+
+// Returns none if the input is malformed, or if a counter would be too large.
+pub fn Ladder.load(edit input: Cursor, span: u64, layout: Layout, seed: Int) -> Ladder? {
+  require span >> layout.hashed_scales < 1 << 56
+
+  var sketches = List<Sketch>()
+  sketches.reserve_exact(layout.hashed_scales)
+  for scale in 0..layout.hashed_scales {
+    sketches.push(try Sketch.load(edit input, layout.columns, key_for(seed, scale)))
+  }
+
+  blocks = Int(span >> layout.hashed_scales) + 1
+  Ladder { span, exact: try ExactScales.load(edit input, blocks), sketches }
 }
 
 // Whether the counters prove that some offset's count is negative. If none is, each offset adds its

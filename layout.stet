@@ -64,6 +64,14 @@ pub fn plan(span: u64, counters: Size) -> Layout? {
   Layout { hashed_scales: 0, columns: 0 }
 }
 
+// How many counters a ladder with this layout would have. For any layout but a planned one, that
+// may be too many for an Int.
+pub fn Layout.counter_count(self, span: u64) -> i128 {
+  var count = i128(@columns) * rows * @hashed_scales + 1
+  for scale in reverse @hashed_scales..span.bit_width() { count += i128(span >> scale) + 1 }
+  count
+}
+
 pub spec fn block_count(span: u64, scale: Int) -> Int {
   if 0 <= scale < 64 { (span >> scale) + 1 } else { 1 }
 }

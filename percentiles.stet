@@ -9,8 +9,9 @@ must terminate
 
 part proofs/laws
 
+import cursor { Cursor }
 import ./counters { Change, counter_is_full }
-import ./encoding { put_int, put_varint }
+import ./encoding { put_int, put_varint, read_int, read_varint }
 import ./envelope
 import ./ladder { Ladder }
 import ./layout
@@ -128,6 +129,24 @@ pub type SaveError =
 
 SaveError is Shown {
   fn text(self) -> Text { "the population has a count that's too large to save" }
+}
+
+pub type LoadError =
+  // The bytes aren't what saving any population would give.
+  | damaged
+  // They're intact, but of another version of the format.
+  | unknown_version
+  // The counters would take more memory than the limit.
+  | over_limit
+
+LoadError is Shown {
+  fn text(self) -> Text {
+    match self {
+      :damaged => "the bytes are damaged, or aren't a saved population"
+      :unknown_version => "the population was saved in an unknown version of the format"
+      :over_limit => "the saved population's counters would take more than limit_bytes"
+    }
+  }
 }
 
 // A copy of a Population is a snapshot of it.
@@ -255,6 +274,30 @@ pub fn Population.save(self) -> List<u8> fails SaveError {
   envelope.seal(format_version, body)
 }
 
+// The population that was saved as these bytes. If its counters would take more than the limit,
+// this fails without allocating them.
+//
+// Careful: this catches accidents, but not forgery. Forged bytes may give meaningless answers.
+pub fn Population.load(bytes: [u8], limit_bytes: Int = 64 << 20) -> Population fails LoadError {
+  claim never panics
+
+  contents = envelope.open(bytes) else fail :damaged
+  if contents.version != format_version { fail :unknown_version }
+
+  var input = cursor.new(contents.body)
+  settings = Settings.load(edit input) else fail :damaged
+  if settings.lowest > settings.highest { fail :damaged }
+
+  span = settings.offset_of(settings.highest)
+  plan = layout.plan(span, settings.memory_bytes / counter_bytes) else fail :damaged
+  if plan.counter_count(span) * counter_bytes > limit_bytes { fail :over_limit }
+
+  ladder = Ladder.load(edit input, span, plan, settings.seed) else fail :damaged
+  if not input.is_at_end() { fail :damaged }
+
+  Population { settings, ladder }
+}
+
 // The number of insertions less the number of removals. It's always exact.
 pub fn Population.size(self) -> Int {
   claim never panics
@@ -351,6 +394,14 @@ fn Settings.save(self, edit out: List<u8>) {
   put_int(edit out, @highest)
   put_int(edit out, @seed)
   put_varint(edit out, @memory_bytes)
+}
+
+fn Settings.load(edit input: Cursor) -> Settings? {
+  lowest = try read_int(edit input)
+  highest = try read_int(edit input)
+  seed = try read_int(edit input)
+  memory_bytes = try read_varint(edit input)
+  Settings { lowest, highest, memory_bytes, seed }
 }
 
 fn Settings.value_at(self, offset: u64) -> Int {

@@ -8,11 +8,12 @@
 
 part proofs/sketch
 
+import cursor { Cursor }
 import ./counters {
   Change, Counter, are_within, can_merge, changed, difference, has_too_large, is_difference,
   is_merge, largest, merge,
 }
-import ./encoding { put_counters }
+import ./encoding { put_counters, read_counters }
 import ./layout { rows }
 import ./totals { RowTotals, carries_fit, growth, row_total, totals_after_change, totals_follow }
 
@@ -96,6 +97,14 @@ pub fn Sketch.plus(self, other: Sketch) -> Sketch? {
 pub fn Sketch.is_too_large(self) -> Bool { has_too_large(@counters) }
 
 pub fn Sketch.save(self, edit out: List<u8>) { put_counters(edit out, @counters) }
+
+// Returns none if the input is malformed, or if a counter would be too large.
+pub fn Sketch.load(edit input: Cursor, columns: Size, key: u64) -> Sketch? {
+  require columns >= 1
+
+  counters = try read_counters(edit input, columns * rows)
+  Sketch { key, columns, totals: RowTotals.of(counters), counters }
+}
 
 // Whether some row's counters, taken without their signs, add up to more than this.
 pub fn Sketch.has_row_over(self, limit: Counter) -> Bool {

@@ -43,3 +43,22 @@ test "a sum takes no more than a new population" (a: Int, b: Int, memory_bytes: 
   population.insert(a)
   expect sim.bytes_allocated(() => { population = population.plus(population) }) <= limit
 }
+
+test "loading takes no more than a new population, and nothing if it's over the limit" (
+  a: Int,
+  b: Int,
+  memory_bytes: Budget,
+) {
+  settings = Settings { lowest: min(a, b), highest: max(a, b), memory_bytes }
+  var population = Population.new(settings)
+  limit = sim.bytes_allocated(() => { population = Population.new(settings) })
+  population.insert(a)
+  saved = population.save()
+  expect sim.bytes_allocated(() => { population = Population.load(saved) }) <= limit
+
+  when_refused = sim.bytes_allocated(() => {
+    _ = Population.load(saved, population.bytes_used() - 1) catch :over_limit {}
+  })
+
+  expect when_refused == 0
+}
