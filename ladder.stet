@@ -47,7 +47,7 @@ pub fn Ladder.new(span: u64, layout: Layout, seed: Int) -> Ladder {
   Ladder { span, exact: ExactScales.new(Int(span >> layout.hashed_scales) + 1), sketches }
 }
 
-// The key of a scale's hash functions, which depends on nothing else.
+// The key of a scale's hash functions, which depends on nothing else. It's part of FORMAT.md.
 fn key_for(seed: Int, scale: Int) -> u64 {
   var keys = random.new(seed)
   for _ in 0..scale { _ = keys.next() }

@@ -2,6 +2,8 @@
 //
 // Values are measured as offsets from the lowest one allowed, so they run from 0 to some span.
 // Scale k cuts the offsets into blocks of 2^k, and the top scale has one block that holds them all.
+//
+// A saved population has only its settings to go by, so the plan is part of FORMAT.md.
 
 // How many counters of a hashed scale each update touches. A reading is the median of them.
 pub const rows = 5

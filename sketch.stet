@@ -5,6 +5,8 @@
 // are a "pair", and get the same counter with opposite signs. So the sketch holds how far each
 // pair leans to the left, and since the scale above gives their sum, that's enough to count both.
 // Where values are spread evenly the halves nearly cancel, and add very little noise to the others.
+//
+// Saved counters mean nothing under another hash, so the hashing is part of FORMAT.md.
 
 part proofs/sketch
 
