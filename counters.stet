@@ -27,6 +27,8 @@ pub inline fn changed(counter: Counter, change: Change) -> Counter {
 pub fn counter_is_full() -> never { panic("a counter can't be more than 2^55 from 0") }
 
 pub fn has_too_large(counters: [Counter]) -> Bool {
+  claim result == not all_fit(counters, largest)
+
   counters.any(counter => counter.abs() > largest)
 }
 
@@ -63,6 +65,11 @@ pub fn merge(these: [Counter], those: [Counter]) -> List<Counter>? {
   }
 
   counters
+}
+
+// Whether no counter is further from 0 than the limit.
+pub spec fn all_fit(counters: [Int], limit: Int) -> Bool {
+  every counter in counters { -limit <= counter <= limit }
 }
 
 pub spec fn is_difference(later: [Int], earlier: [Int], net: [Int]) -> Bool {

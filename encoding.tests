@@ -19,10 +19,10 @@ test "the codes, worked by hand" {
 
 test "a counter that's 2^54 from 0 takes eight bytes, and a larger one isn't read" {
   sign = each(1, -1)
-  largest: Counter = sign * (1 << 54)
-  expect written([largest]).size == 8
-  expect read_all(written([largest]), 1) == [largest]
-  expect read_all(written([largest + sign]), 1) is none
+  counter: Counter = sign * (1 << 54)
+  expect written([counter]).size == 8
+  expect read_all(written([counter]), 1) == [counter]
+  expect read_all(written([counter + sign]), 1) is none
 }
 
 type Saved = Int where -(1 << 54) <= it <= 1 << 54
