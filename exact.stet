@@ -6,10 +6,10 @@ part proofs/exact
 
 import cursor { Cursor }
 import ./counters {
-  Change, Counter, are_within, can_merge, changed, difference, has_too_large, is_difference,
-  is_merge, is_sum_of, largest, merge,
+  Change, Counter, all_fit, are_within, can_merge, changed, difference, has_too_large,
+  is_difference, is_merge, is_sum_of, largest, merge,
 }
-import ./encoding { put_counters, read_counters }
+import ./encoding { counters_bytes, put_counters, read_counters }
 
 pub type ExactScales {
   // The finest scale is first, and the last has a single counter.
@@ -124,17 +124,60 @@ pub fn ExactScales.plus(self, other: ExactScales) -> ExactScales? {
   ExactScales { levels, negative_blocks }
 }
 
-pub fn ExactScales.is_too_large(self) -> Bool { @levels.any(level => has_too_large(level)) }
+pub fn ExactScales.is_too_large(self) -> Bool {
+  claim result == not @fits(largest)
+
+  @levels.any(level => has_too_large(level))
+}
 
 // Only the finest scale is saved, since the others follow from it.
-pub fn ExactScales.save(self, edit out: List<u8>) { put_counters(edit out, @levels[0]) }
+pub fn ExactScales.save(self, edit out: List<u8>) {
+  claim out == old out + @saved_bytes()
+
+  put_counters(edit out, @levels[0])
+}
 
 // Returns none if the input is malformed, or if a counter at any scale would be too large.
 pub fn ExactScales.load(edit input: Cursor, blocks: Size) -> ExactScales? {
   require blocks >= 1
+  claim if result is some(scales) {
+    scales.counts().size == blocks
+      and scales.fits(largest)
+      and old input.rest == scales.saved_bytes() + input.rest
+  }
+
+  claim every saved: ExactScales {
+    if saved.comes_next(blocks, old input.rest) { result == saved }
+  }
+
+  prove every saved: ExactScales {
+    if saved.fits(largest) { all_fit(saved.levels[0], largest) }
+  }
 
   var levels: List<List<Counter>> = [try read_counters(edit input, blocks)]
-  while levels[levels.size - 1].size > 1 { levels.push(try level_above(levels[levels.size - 1])) }
+  while levels[levels.size - 1].size > 1 {
+    decreases 57 - levels.size
+    invariant 1 <= levels.size <= 57
+      and 1 <= levels[levels.size - 1].size <= 1 << (57 - levels.size)
+    invariant levels[0].size == blocks and old input.rest == counters_bytes(levels[0]) + input.rest
+    invariant is_stacked(levels) and every level in levels { all_fit(level, largest) }
+    invariant every saved: ExactScales {
+      if saved.comes_next(blocks, old input.rest) {
+        levels.size <= saved.levels.size
+          and every k in 0..levels.size { levels[k] == saved.levels[k] }
+      }
+    }
+
+    prove every saved: ExactScales {
+      if saved.comes_next(blocks, old input.rest) {
+        levels.size < saved.levels.size
+          and is_above(levels[levels.size - 1], saved.levels[levels.size])
+          and all_fit(saved.levels[levels.size], largest)
+      }
+    }
+
+    levels.push(try level_above(levels[levels.size - 1]))
+  }
 
   negative_blocks = levels[0].count(count => count < 0)
   ExactScales { levels, negative_blocks }
@@ -142,6 +185,12 @@ pub fn ExactScales.load(edit input: Cursor, blocks: Size) -> ExactScales? {
 
 // Returns none if a counter would be too large.
 fn level_above(finer: [Counter]) -> List<Counter>? {
+  require finer.size > 1
+  claim if result is some(level) { is_above(finer, level) and all_fit(level, largest) }
+  claim every level: List<Counter> {
+    if is_above(finer, level) and all_fit(level, largest) { result == level }
+  }
+
   size = (finer.size + 1) / 2
   var coarser = List<Counter>()
   coarser.reserve_exact(size)
@@ -210,6 +259,17 @@ pub spec fn ExactScales.is_within(self, other: ExactScales, distance: Int) -> Bo
 pub spec fn ExactScales.can_merge(self, other: ExactScales, limit: Int) -> Bool {
   @levels.size == other.levels.size
     and every scale, level in @levels { can_merge(level, other.levels[scale], limit) }
+}
+
+pub spec fn ExactScales.fits(self, limit: Int) -> Bool {
+  every level in @levels { all_fit(level, limit) }
+}
+
+pub spec fn ExactScales.saved_bytes(self) -> List<u8> { counters_bytes(@levels[0]) }
+
+// Whether the input starts with these scales, and loading this many blocks has to accept them.
+spec fn ExactScales.comes_next(self, blocks: Int, input: [u8]) -> Bool {
+  @counts().size == blocks and @fits(largest) and input.starts_with(@saved_bytes())
 }
 
 // The counters that it takes for this many blocks, and for all the scales above them.

@@ -109,11 +109,15 @@ pub fn Ladder.plus(self, other: Ladder) -> Ladder? {
 }
 
 pub fn Ladder.is_too_large(self) -> Bool {
+  claim result == not @fits(largest)
+
   @exact.is_too_large() or @sketches.any(sketch => sketch.is_too_large())
 }
 
 // Writes the counters, from the finest scale up.
 pub fn Ladder.save(self, edit out: List<u8>) {
+  claim out == old out + @saved_bytes()
+
   for sketch in @sketches { sketch.save(edit out) }
   @exact.save(edit out)
 }
@@ -121,10 +125,41 @@ pub fn Ladder.save(self, edit out: List<u8>) {
 // Returns none if the input is malformed, or if a counter would be too large.
 pub fn Ladder.load(edit input: Cursor, span: u64, layout: Layout, seed: Int) -> Ladder? {
   require span >> layout.hashed_scales < 1 << 56
+  require layout.hashed_scales == 0 or layout.columns * rows <= 1 << 56
+  claim if result is some(ladder) {
+    ladder.span == span
+      and ladder.has_layout(layout)
+      and ladder.has_seed(seed)
+      and ladder.fits(largest)
+      and old input.rest == ladder.saved_bytes() + input.rest
+  }
+
+  claim every saved: Ladder {
+    if saved.comes_next(span, layout, seed, old input.rest) { result == saved }
+  }
 
   var sketches = List<Sketch>()
   sketches.reserve_exact(layout.hashed_scales)
   for scale in 0..layout.hashed_scales {
+    invariant sketches.size == scale
+    invariant every k, sketch in sketches {
+      sketch.columns == layout.columns and sketch.key == key_for(seed, k) and sketch.fits(largest)
+    }
+
+    invariant old input.rest == sketches_bytes(sketches) + input.rest
+    invariant every saved: Ladder {
+      if saved.comes_next(span, layout, seed, old input.rest) {
+        sketches == saved.sketches[..scale]
+      }
+    }
+
+    prove every saved: Ladder {
+      if saved.comes_next(span, layout, seed, old input.rest) {
+        input.rest.starts_with(saved.sketches[scale].saved_bytes())
+          and saved.sketches[scale].fits(largest)
+      }
+    }
+
     sketches.push(try Sketch.load(edit input, layout.columns, key_for(seed, scale)))
   }
 
@@ -389,4 +424,26 @@ pub spec fn Ladder.is_merge_of(self, one: Ladder, other: Ladder) -> Bool {
     and every scale, sketch in @sketches {
       sketch.is_merge_of(one.sketches[scale], other.sketches[scale])
     }
+}
+
+// Whether no counter of any scale is further from 0 than the limit.
+pub spec fn Ladder.fits(self, limit: Int) -> Bool {
+  @exact.fits(limit) and every sketch in @sketches { sketch.fits(limit) }
+}
+
+pub spec fn Ladder.saved_bytes(self) -> List<u8> {
+  sketches_bytes(@sketches) + @exact.saved_bytes()
+}
+
+spec fn sketches_bytes(sketches: [Sketch]) -> List<u8> {
+  sketches.flat_map(sketch => sketch.saved_bytes())
+}
+
+// Whether the input starts with this ladder, and loading with these arguments has to accept it.
+spec fn Ladder.comes_next(self, span: u64, layout: Layout, seed: Int, input: [u8]) -> Bool {
+  @span == span
+    and @has_layout(layout)
+    and @has_seed(seed)
+    and @fits(largest)
+    and input.starts_with(@saved_bytes())
 }

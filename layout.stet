@@ -69,8 +69,17 @@ pub fn plan(span: u64, counters: Size) -> Layout? {
 // How many counters a ladder with this layout would have. For any layout but a planned one, that
 // may be too many for an Int.
 pub fn Layout.counter_count(self, span: u64) -> i128 {
+  claim result == exact_counters(span, @hashed_scales) + @hashed_scales * rows * @columns
+  claim 1 <= result < 1 << 72
+
   var count = i128(@columns) * rows * @hashed_scales + 1
-  for scale in reverse @hashed_scales..span.bit_width() { count += i128(span >> scale) + 1 }
+  for scale in reverse @hashed_scales..span.bit_width() {
+    invariant count == exact_counters(span, scale) + @hashed_scales * rows * @columns
+    invariant 1 <= count <= (70 - scale) << 64
+
+    count += i128(span >> scale) + 1
+  }
+
   count
 }
 

@@ -10,8 +10,9 @@ must terminate
 part proofs/laws
 
 import cursor { Cursor }
+import leb128
 import ./counters { Change, counter_is_full }
-import ./encoding { put_int, put_varint, read_int, read_varint }
+import ./encoding { int_bytes, put_int, put_varint, read_int, read_varint }
 import ./envelope
 import ./ladder { Ladder }
 import ./layout
@@ -265,6 +266,8 @@ pub fn Population.plus(self, other: Population) -> Population fails AdditionErro
 // The population as bytes, which are the same for any that's equal to it. They give away the seed.
 pub fn Population.save(self) -> List<u8> fails SaveError {
   claim never panics
+  claim succeeds == @ladder.fits(1 << 54)
+  claim if succeeds { @saves_as(result) }
 
   if @ladder.is_too_large() { fail :too_large }
 
@@ -280,6 +283,29 @@ pub fn Population.save(self) -> List<u8> fails SaveError {
 // Careful: this catches accidents, but not forgery. Forged bytes may give meaningless answers.
 pub fn Population.load(bytes: [u8], limit_bytes: Int = 64 << 20) -> Population fails LoadError {
   claim never panics
+  claim if not envelope.is_intact(bytes) { fails :damaged }
+  claim (fails :unknown_version) == (envelope.is_intact(bytes) and bytes[4] != 1)
+
+  // It accepts just what saving gives, and only within the limit.
+  claim if succeeds {
+    result.saves_as(bytes) and result.bytes_used() <= limit_bytes
+  }
+
+  claim every saved: Population {
+    if saved.saves_as(bytes) {
+      if saved.bytes_used() <= limit_bytes {
+        succeeds and result == saved
+      } else {
+        fails :over_limit
+      }
+    }
+  }
+
+  // The limit holds before any counter is allocated, even if the bytes turn out to be damaged.
+  claim before Ladder.load(_, last, shape, _) {
+    8 * (layout.exact_counters(last, shape.hashed_scales) + shape.hashed_scales * 5 * shape.columns)
+      <= limit_bytes
+  }
 
   contents = envelope.open(bytes) else fail :damaged
   if contents.version != format_version { fail :unknown_version }
@@ -390,6 +416,8 @@ fn nearest_rank(percent: Percent, size: Int) -> Int {
 }
 
 fn Settings.save(self, edit out: List<u8>) {
+  claim out == old out + @saved_bytes()
+
   put_int(edit out, @lowest)
   put_int(edit out, @highest)
   put_int(edit out, @seed)
@@ -397,6 +425,11 @@ fn Settings.save(self, edit out: List<u8>) {
 }
 
 fn Settings.load(edit input: Cursor) -> Settings? {
+  claim if result is some(settings) { old input.rest == settings.saved_bytes() + input.rest }
+  claim every saved: Settings {
+    if (old input.rest).starts_with(saved.saved_bytes()) { result == saved }
+  }
+
   lowest = try read_int(edit input)
   highest = try read_int(edit input)
   seed = try read_int(edit input)
@@ -427,4 +460,13 @@ spec fn Population.is_updated(self, before: Population, value: Int, change: Chan
 spec fn Population.is_in_block(self, value: Int, block: Int) -> Bool {
   @settings.lowest <= value <= @settings.highest
     and (value - @settings.lowest) >> @ladder.hashed_scales() == block
+}
+
+spec fn Settings.saved_bytes(self) -> List<u8> {
+  int_bytes(@lowest) + int_bytes(@highest) + int_bytes(@seed) + leb128.encoding(@memory_bytes)
+}
+
+spec fn Population.saves_as(self, bytes: [u8]) -> Bool {
+  @ladder.fits(1 << 54)
+    and envelope.is_sealed(bytes, 1, @settings.saved_bytes() + @ladder.saved_bytes())
 }

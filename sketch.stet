@@ -12,10 +12,10 @@ part proofs/sketch
 
 import cursor { Cursor }
 import ./counters {
-  Change, Counter, are_within, can_merge, changed, difference, has_too_large, is_difference,
-  is_merge, largest, merge,
+  Change, Counter, all_fit, are_within, can_merge, changed, difference, has_too_large,
+  is_difference, is_merge, largest, merge,
 }
-import ./encoding { put_counters, read_counters }
+import ./encoding { counters_bytes, put_counters, read_counters }
 import ./layout { rows }
 import ./totals { RowTotals, carries_fit, growth, row_total, totals_after_change, totals_follow }
 
@@ -96,13 +96,36 @@ pub fn Sketch.plus(self, other: Sketch) -> Sketch? {
   Sketch { key: @key, columns: @columns, totals: RowTotals.of(counters), counters }
 }
 
-pub fn Sketch.is_too_large(self) -> Bool { has_too_large(@counters) }
+pub fn Sketch.is_too_large(self) -> Bool {
+  claim result == not @fits(largest)
 
-pub fn Sketch.save(self, edit out: List<u8>) { put_counters(edit out, @counters) }
+  has_too_large(@counters)
+}
+
+pub fn Sketch.save(self, edit out: List<u8>) {
+  claim out == old out + @saved_bytes()
+
+  put_counters(edit out, @counters)
+}
 
 // Returns none if the input is malformed, or if a counter would be too large.
 pub fn Sketch.load(edit input: Cursor, columns: Size, key: u64) -> Sketch? {
-  require columns >= 1
+  require columns >= 1, columns * rows <= 1 << 56
+  claim if result is some(sketch) {
+    sketch.columns == columns
+      and sketch.key == key
+      and sketch.fits(largest)
+      and old input.rest == sketch.saved_bytes() + input.rest
+  }
+
+  claim every saved: Sketch {
+    if saved.columns == columns
+        and saved.key == key
+        and saved.fits(largest)
+        and (old input.rest).starts_with(saved.saved_bytes()) {
+      result == saved
+    }
+  }
 
   counters = try read_counters(edit input, columns * rows)
   Sketch { key, columns, totals: RowTotals.of(counters), counters }
@@ -243,3 +266,7 @@ pub spec fn Sketch.can_merge(self, other: Sketch, limit: Int) -> Bool {
 pub spec fn Sketch.is_merge_of(self, one: Sketch, other: Sketch) -> Bool {
   @is_like(one) and @is_like(other) and is_merge(one.counters, other.counters, @counters)
 }
+
+pub spec fn Sketch.fits(self, limit: Int) -> Bool { all_fit(@counters, limit) }
+
+pub spec fn Sketch.saved_bytes(self) -> List<u8> { counters_bytes(@counters) }

@@ -88,6 +88,37 @@ fn addition_makes_the_updates(first: Population, updates: [Update]) -> Bool {
   sum == whole
 }
 
+// Whatever is saved loads as an equal population, if the limit allows it.
+fn saved_populations_load(population: Population, limit_bytes: Int) -> Bool {
+  claim succeeds == (population.ladder.fits(1 << 54) and population.bytes_used() <= limit_bytes)
+  claim if succeeds { result }
+
+  Population.load(population.save(), limit_bytes) == population
+}
+
+// Nothing loads but the very bytes that saving the result gives.
+fn loaded_populations_save_the_same(bytes: [u8], limit_bytes: Int) -> Bool {
+  claim succeeds and result
+
+  loaded = Population.load(bytes, limit_bytes) catch _ { return true }
+  saved = loaded.save()
+  proof envelope.contents_determine_bytes(saved, bytes)
+  saved == bytes
+}
+
+// One changed byte is always caught, wherever it is and whatever the limit.
+fn a_changed_byte_is_damage(population: Population, at: Size, byte: u8, limit_bytes: Int) -> Bool {
+  claim if succeeds { result }
+
+  var bytes = population.save()
+  if at >= bytes.size or bytes[at] == byte { return true }
+
+  proof envelope.change_is_caught(bytes, at, byte)
+  bytes[at] = byte
+  _ = Population.load(bytes, limit_bytes) catch reason { return reason is :damaged }
+  false
+}
+
 // A population is called empty just when it's equal to a new one with the same settings.
 fn empty_means_new(population: Population, percent: Percent) -> Bool {
   claim succeeds and result
