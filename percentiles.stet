@@ -12,9 +12,9 @@ part proofs/laws
 import cursor { Cursor }
 import leb128
 import ./counters { Change, counter_is_full }
-import ./encoding { int_bytes, put_int, put_varint, read_int, read_varint }
+import ./encoding { int_bytes, put_int, put_varint, read_int, read_varint, varint_is_compact }
 import ./envelope
-import ./ladder { Ladder }
+import ./ladder { Ladder, ladder_is_compact }
 import ./layout
 
 pub data Settings {
@@ -267,10 +267,12 @@ pub fn Population.plus(self, other: Population) -> Population fails AdditionErro
 pub fn Population.save(self) -> List<u8> fails SaveError {
   claim never panics
   claim succeeds == @ladder.fits(1 << 54)
-  claim if succeeds { @saves_as(result) }
+  claim if succeeds { @saves_as(result) and result.size <= @bytes_used() + 42 }
 
   if @ladder.is_too_large() { fail :too_large }
 
+  proof varint_is_compact(@settings.memory_bytes)
+  proof ladder_is_compact(@ladder)
   var body = List<u8>()
   @settings.save(edit body)
   @ladder.save(edit body)

@@ -60,3 +60,30 @@ proof fn unpadded_is_encoding(bytes: [u8]) {
   value_is_base_128(bytes, size)
   if size > 1 { digits_are_encoding(bytes[..size]) }
 }
+
+pub proof fn varint_is_compact(number: Int) {
+  require 0 <= number <= 1 << 56
+  claim leb128.encoding(number).size <= if number < 1 << 56 { 8 } else { 9 } by {
+    unfold leb128.encoding(number) 10
+  }
+}
+
+pub proof fn counters_are_compact(counters: [Int]) {
+  require all_fit(counters, largest), counters.size <= 1 << 55
+  claim counters_bytes(counters).size <= 8 * counters.size
+
+  rest_is_compact(counters, 0)
+}
+
+proof fn rest_is_compact(counters: [Int], start: Int) {
+  require all_fit(counters, largest), 0 <= start <= counters.size <= 1 << 55
+  decreases counters.size - start
+  claim bytes_from(counters, start).size <= 8 * (counters.size - start)
+
+  at = next_nonzero(counters, start)
+  if at < counters.size {
+    varint_is_compact(2 * (at - start))
+    varint_is_compact(code_for(counters[at]))
+    rest_is_compact(counters, at + 1)
+  }
+}

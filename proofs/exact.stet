@@ -2,6 +2,8 @@
 
 part of exact
 
+import ../encoding { counters_are_compact }
+
 // The counter that covers a block, this many scales up.
 spec fn ancestor(block: Int, scale: Int) -> Int {
   if scale <= 0 { block } else { ancestor(block, scale - 1) / 2 }
@@ -47,4 +49,37 @@ pub proof fn counts_determine_scales(a: ExactScales, b: ExactScales) {
 
   shapes_agree(a.levels, b.levels)
   prove every scale in 0..a.levels.size { a.levels[scale] == b.levels[scale] }
+}
+
+// If the finest scales add up, so do all the others.
+pub proof fn merged_scales_fit(
+  one: ExactScales,
+  other: ExactScales,
+  both: ExactScales,
+  limit: Int,
+) {
+  require is_merge(one.counts(), other.counts(), both.counts())
+  claim both.fits(limit) == one.can_merge(other, limit)
+
+  shapes_agree(one.levels, both.levels)
+  shapes_agree(other.levels, both.levels)
+  prove every k in 0..both.levels.size { is_merge(one.levels[k], other.levels[k], both.levels[k]) }
+  prove every k in 0..both.levels.size {
+    can_merge(one.levels[k], other.levels[k], limit) == all_fit(both.levels[k], limit)
+  }
+}
+
+pub proof fn scales_are_compact(scales: ExactScales) {
+  require scales.fits(largest)
+  claim scales.saved_bytes().size <= 8 * scales.counter_count()
+
+  counters_are_compact(scales.levels[0])
+  counters_cover_blocks(scales.levels[0].size)
+}
+
+proof fn counters_cover_blocks(blocks: Int) {
+  decreases max(blocks, 0)
+  claim counters_for(blocks) >= max(blocks, 1)
+
+  if blocks > 1 { counters_cover_blocks((blocks + 1) / 2) }
 }

@@ -2,10 +2,10 @@
 
 part of ladder
 
-import ../exact { counters_for }
+import ../exact { counters_for, merged_scales_fit, scales_are_compact }
 import ../sketch {
   Step, is_sound, larger_factors_weigh_more, sketch_holds_difference, sketch_holds_update,
-  sound_rows_fit, undoing_subtracts, undone, weighted,
+  sketch_is_compact, sound_rows_fit, undoing_subtracts, undone, weighted,
 }
 
 // The exact scales take just the counters that a layout allows for them.
@@ -107,5 +107,33 @@ pub proof fn sound_ladders_pass(ladder: Ladder, steps: [Step]) {
     sketch.rows_are_at_most(steps.sum(step => step.change))
   } by {
     sound_rows_fit(sketch, steps, scale)
+  }
+}
+
+pub proof fn merge_fits(one: Ladder, other: Ladder, both: Ladder, limit: Int) {
+  require both.is_merge_of(one, other)
+  claim both.fits(limit) == one.can_merge(other, limit)
+
+  merged_scales_fit(one.exact, other.exact, both.exact, limit)
+  prove every scale, sketch in both.sketches {
+    sketch.fits(limit) == one.sketches[scale].can_merge(other.sketches[scale], limit)
+  }
+}
+
+pub proof fn ladder_is_compact(ladder: Ladder) {
+  require ladder.fits(largest)
+  claim ladder.saved_bytes().size <= 8 * ladder.counter_count()
+
+  scales_are_compact(ladder.exact)
+  sketches_are_compact(ladder.sketches)
+}
+
+proof fn sketches_are_compact(sketches: [Sketch]) {
+  require every sketch in sketches { sketch.fits(largest) }
+  claim sketches_bytes(sketches).size <= 8 * sketches.sum(sketch => sketch.counter_count())
+
+  if sketches.last() is some(last) {
+    sketch_is_compact(last)
+    sketches_are_compact(sketches[..sketches.size - 1])
   }
 }

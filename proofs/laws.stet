@@ -4,7 +4,7 @@
 part of percentiles
 
 import ../exact { counts_determine_scales }
-import ../ladder { difference_is_held, sound_ladders_pass, update_is_held }
+import ../ladder { difference_is_held, merge_fits, sound_ladders_pass, update_is_held }
 import ../sketch { Step, count_of, undone }
 
 data Update { value: Int, is_insertion: Bool }
@@ -65,8 +65,9 @@ fn subtraction_leaves_later_updates(snapshot: Population, updates: [Update]) -> 
   net == fresh
 }
 
-// Adding a population is the same as making its updates, unless the sum is too large. Since the
-// order of updates doesn't matter, neither does how they're split or how the parts are added up.
+// Adding a population is the same as making its updates, unless they'd leave a counter too large.
+// Since the order of updates doesn't matter, neither does how they're split or how the parts are
+// added up.
 fn addition_makes_the_updates(first: Population, updates: [Update]) -> Bool {
   claim succeeds == every update in updates {
     first.settings.lowest <= update.value <= first.settings.highest
@@ -83,7 +84,11 @@ fn addition_makes_the_updates(first: Population, updates: [Update]) -> Bool {
     second.apply(update)
   }
 
-  sum = first.plus(second) catch reason { return reason is :too_large }
+  proof merge_fits(first.ladder, second.ladder, whole.ladder, 1 << 54)
+  sum = first.plus(second) catch reason {
+    return reason is :too_large and whole.ladder.is_too_large()
+  }
+
   proof counts_determine_scales(sum.ladder.exact, whole.ladder.exact)
   sum == whole
 }

@@ -1,6 +1,9 @@
-// Why no row of a sketch can add up to more than the size, unless some offset's count is negative.
+// Lemmas about sketches. Most show why no row can add up to more than the size, unless some
+// offset's count is negative.
 
 part of sketch
+
+import ../encoding { counters_are_compact }
 
 pub data Step { offset: u64, change: Change }
 
@@ -145,4 +148,11 @@ pub proof fn sound_rows_fit(sketch: Sketch, steps: [Step], scale: Scale) {
 
     larger_factors_weigh_more(steps, offset => sketch.share(row, offset >> scale), _ => 1)
   }
+}
+
+pub proof fn sketch_is_compact(sketch: Sketch) {
+  require sketch.fits(largest)
+  claim sketch.saved_bytes().size <= 8 * sketch.counter_count()
+
+  counters_are_compact(sketch.counters)
 }
