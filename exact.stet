@@ -154,11 +154,10 @@ pub fn ExactScales.load(edit input: Cursor, blocks: Size) -> ExactScales? {
     if saved.fits(largest) { all_fit(saved.levels[0], largest) }
   }
 
-  var levels: List<List<Counter>> = [try read_counters(edit input, blocks)]
-  while levels[levels.size - 1].size > 1 {
-    decreases 57 - levels.size
-    invariant 1 <= levels.size <= 57
-      and 1 <= levels[levels.size - 1].size <= 1 << (57 - levels.size)
+  var levels: List<List<Counter>> = [try read_counters(edit input, blocks)], size = blocks
+  while size > 1 {
+    invariant 1 <= levels.size <= 57 and 1 <= size <= 1 << (57 - levels.size)
+    invariant size == levels[levels.size - 1].size
     invariant levels[0].size == blocks and old input.rest == counters_bytes(levels[0]) + input.rest
     invariant is_stacked(levels) and every level in levels { all_fit(level, largest) }
     invariant every saved: ExactScales {
@@ -176,6 +175,7 @@ pub fn ExactScales.load(edit input: Cursor, blocks: Size) -> ExactScales? {
       }
     }
 
+    size = (size + 1) / 2
     levels.push(try level_above(levels[levels.size - 1]))
   }
 
