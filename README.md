@@ -35,8 +35,46 @@ demo/main.stet is a longer example.
 | `count_between(low, high)` | The same for a range, including both ends. |
 | `percentile(99.9)` | The least value with that percent of the population at or below it, as a `Percentile { value, low, high, is_exact }`. It fails with `empty` if every counter is 0, and with `negative_count` if the counters show one. |
 | `minus(earlier)` | The population of just the updates since a snapshot, which is any copy. The settings have to be the same. |
+| `plus(other)` | The population of the updates of both. The settings have to be the same. |
+| `save()` | The population as bytes, which are the same for any that's equal to it. |
+| `Population.load(bytes, limit_bytes)` | The population that was saved, if its counters fit in the limit. That's 64 MiB if you leave it out. |
 | `exact_block_size()` | A range is exact if it's made of whole blocks of this size, counting from `lowest`. |
 | `bytes_used()` | What the counters take. The budget doesn't cover up to 96 bytes of bookkeeping for each scale, or the allocator's rounding, which can add about a quarter. |
+
+## Saving, loading and adding
+Each machine can save its population, and another can load them and add them up. A value may enter on one machine and leave on another.
+
+```stet
+import local/percentiles { Population, Settings }
+
+fn main() {
+  settings = Settings { lowest: 0, highest: 999 }
+  var east = Population.new(settings), west = Population.new(settings)
+  for size in [10, 20, 30] { east.insert(size) }
+  for size in [20, 40] { west.insert(size) }
+  west.remove(10)
+
+  // Store or send these however you like.
+  saved = [east.save(), west.save()]
+
+  var everywhere = Population.new(settings)
+  for bytes in saved { everywhere = everywhere.plus(Population.load(bytes)) }
+  Console.print("{everywhere.size()} files, with a median of {everywhere.percentile(50)}")
+}
+```
+```text
+4 files, with a median of exactly 20
+```
+- **The bytes give away the seed,** with the other settings. If you keep it from strangers, keep the bytes from them too.
+- **Loading catches accidents, but not forgery.** One changed byte is always caught, and other accidents slip by about one time in four billion. Anyone can make bytes that pass. Their answers may mean nothing, even those that say they're exact, but no call on them panics or hangs.
+- `plus` fails with `different_settings` if any setting differs. `plus` and `save` fail with `too_large` if a counter of the sum, or of what's being saved, is more than 2^54 from 0.
+- `load` fails with the first of these that applies:
+  1. `damaged`, if the bytes were cut short, added to or changed, or are something else.
+  2. `unknown_version`, if they're intact but of another version of the format.
+  3. `over_limit`, if `bytes_used()` would be over your limit. That memory is never allocated. A hundred bytes can ask for all that you allow, so set a limit that your machine can supply.
+  4. `damaged`, if they aren't just what saving some population would give.
+
+At the default settings, a new population saves in 90 bytes, and one of 100,000 squares in 61 KB. bench/adding.stet loads and adds that one in about a millisecond. FORMAT.md describes the bytes, which later releases will go on loading, with the same answers.
 
 ## Reading an answer
 - **The truth is within `margin`, or from `low` to `high`, about 99 times in 100.** That's the chance for one question, over the choice of `seed`, and it's 98.5 in the worst case that's known. Nearby questions share counters, so they tend to miss together.
@@ -73,14 +111,19 @@ The rules about several calls are in proofs/laws.stet, and the rest are claims i
 - Any percentile and its bounds are in range, and in the exact block that holds the true value.
 - A snapshot can be subtracted after any list of updates, and that gives just what a new population with the same settings would hold after them.
 - `minus` fails just when the settings differ, or a counter would be more than 2^54 from 0.
+- Adding a population that was built by updates gives just what making those updates would, unless they'd leave a counter more than 2^54 from 0. So it doesn't matter how updates are split, or in what order the parts are added.
+- `plus` fails just when the settings differ, or a counter would be more than 2^54 from 0. `save` fails just when one is, and gives at most 42 bytes more than `bytes_used()`.
+- Whatever is saved loads as an equal population if `bytes_used()` is within the limit, and otherwise fails with `over_limit`. Nothing loads but the very bytes that saving the result gives.
+- Saved bytes with any one byte changed fail with `damaged`, as do any with a wrong signature or checksum. `unknown_version` is just for the others whose version isn't 1.
+- Whatever the bytes, `load` only starts on the counters if those that the settings call for fit in the limit.
 - Every call ends. None panics, whatever the counts and their signs, apart from the one case below.
 
 The proofs don't cover running out of memory, and they say nothing of how close an estimate is within an exact block.
 
-"None panics" doesn't mean that these calls pass under a `must not panic` of your own. Stet refuses `insert`, `remove` and `minus` there, and may refuse `rank`, `count_between` and `percentile` too. Use `must only panic explicitly`, under which they all pass.
+"None panics" doesn't mean that these calls pass under a `must not panic` of your own. Stet refuses `insert`, `remove`, `minus`, `plus` and `load` there, and may refuse `rank`, `count_between` and `percentile` too. Use `must only panic explicitly`, under which they all pass.
 
 ## What's checked at run time
-`insert` and `remove` panic if a counter would be more than 2^55 from 0. An update moves a counter by at most 1, so that takes over 2^54 of them after `new` or `minus`, which is more than fifty years at ten million a second.
+`insert` and `remove` panic if a counter would be more than 2^55 from 0. An update moves a counter by at most 1, so that takes over 2^54 of them after `new`, `minus`, `plus` or `load`, which is more than fifty years at ten million a second.
 
 ## What's only tested
 - How close the estimates are, and how often their margins and bounds hold. These tests use fixed seeds.
@@ -89,5 +132,9 @@ The proofs don't cover running out of memory, and they say nothing of how close 
   - tests/calibration.tests checks on 100,000 ranks that 0.85% to 1.12% miss their margin, and that percentiles miss their bounds no more than about 1% of the time.
   - tests/each_question.tests judges 16 values one at a time, over 1,000 seeds, for bias and for misses.
 - That a new population, a copy or a difference allocates no more than its budget and the bookkeeping, and that updates and questions allocate nothing.
+- That a sum or a loaded population allocates no more than a new one, and a load that's over its limit nothing at all.
+- That the bytes are as FORMAT.md says, and as few as they ordinarily are, and that the populations in tests/saved/ load with the same answers.
+- Which of `over_limit` and `damaged` is given to forged bytes that are refused.
+- That a built program loads and adds 1,000 populations of 1 MiB in under 10 seconds.
 - That estimated counts and percentiles agree with a plain version that splits every block, and that a half which is past `highest` adds no error.
 - That neighboring ranges add up, that percentiles rise with the percent, and that a percentile lies between its bounds.
