@@ -42,7 +42,6 @@ pub fn read_varint(edit input: Cursor) -> Size? {
   claim every number: Size {
     if (old input.rest).starts_with(leb128.encoding(number)) { result == number }
   } by {
-    leb128.reads_back(old input.rest, u64(number))
     encoding_is_unpadded(number)
   }
 

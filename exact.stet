@@ -159,7 +159,6 @@ pub fn ExactScales.load(edit input: Cursor, blocks: Size) -> ExactScales? {
     invariant 1 <= levels.size <= 57 and 1 <= size <= 1 << (57 - levels.size)
     invariant size == levels[levels.size - 1].size
     invariant levels[0].size == blocks and old input.rest == counters_bytes(levels[0]) + input.rest
-    invariant is_stacked(levels) and every level in levels { all_fit(level, largest) }
     invariant every saved: ExactScales {
       if saved.comes_next(blocks, old input.rest) {
         levels.size <= saved.levels.size

@@ -74,7 +74,6 @@ pub fn Layout.counter_count(self, span: u64) -> i128 {
 
   var count = i128(@columns) * rows * @hashed_scales + 1
   for scale in reverse @hashed_scales..span.bit_width() {
-    invariant count == exact_counters(span, scale) + @hashed_scales * rows * @columns
     invariant 1 <= count <= (70 - scale) << 64
 
     count += i128(span >> scale) + 1

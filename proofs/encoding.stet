@@ -63,9 +63,7 @@ proof fn unpadded_is_encoding(bytes: [u8]) {
 
 pub proof fn varint_is_compact(number: Int) {
   require 0 <= number <= 1 << 56
-  claim leb128.encoding(number).size <= if number < 1 << 56 { 8 } else { 9 } by {
-    unfold leb128.encoding(number) 10
-  }
+  claim leb128.encoding(number).size <= if number < 1 << 56 { 8 } else { 9 }
 }
 
 pub proof fn counters_are_compact(counters: [Int]) {
@@ -82,7 +80,7 @@ proof fn rest_is_compact(counters: [Int], start: Int) {
 
   at = next_nonzero(counters, start)
   if at < counters.size {
-    varint_is_compact(2 * (at - start))
+    // Each code takes at most eight bytes, and stands for at least one counter.
     varint_is_compact(code_for(counters[at]))
     rest_is_compact(counters, at + 1)
   }

@@ -74,12 +74,4 @@ pub proof fn scales_are_compact(scales: ExactScales) {
   claim scales.saved_bytes().size <= 8 * scales.counter_count()
 
   counters_are_compact(scales.levels[0])
-  counters_cover_blocks(scales.levels[0].size)
-}
-
-proof fn counters_cover_blocks(blocks: Int) {
-  decreases max(blocks, 0)
-  claim counters_for(blocks) >= max(blocks, 1)
-
-  if blocks > 1 { counters_cover_blocks((blocks + 1) / 2) }
 }

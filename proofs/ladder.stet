@@ -124,6 +124,7 @@ pub proof fn ladder_is_compact(ladder: Ladder) {
   require ladder.fits(largest)
   claim ladder.saved_bytes().size <= 8 * ladder.counter_count()
 
+  // The bound holds of the exact scales and of the sketches separately.
   scales_are_compact(ladder.exact)
   sketches_are_compact(ladder.sketches)
 }
