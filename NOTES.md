@@ -23,7 +23,8 @@ There are no open questions about the spec.
 12. Equal populations save as the same bytes, and later releases load today's bytes with the same
     answers.
 
-Sums and loaded populations keep all of these, and take no more memory than a new one.
+Sums and loaded populations keep all of these, and take no more memory than a new one. Forged bytes
+have no true values behind them, so their answers may mean nothing.
 
 ## Other rules
 - A value that isn't there may be removed. Its count goes below zero until it's inserted.

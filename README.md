@@ -114,7 +114,7 @@ The rules about several calls are in proofs/laws.stet, and the rest are claims i
 - Adding a population that was built by updates gives just what making those updates would, unless they'd leave a counter more than 2^54 from 0. So it doesn't matter how updates are split, or in what order the parts are added.
 - `plus` fails just when the settings differ, or a counter would be more than 2^54 from 0. `save` fails just when one is, and gives at most 42 bytes more than `bytes_used()`.
 - Whatever is saved loads as an equal population if `bytes_used()` is within the limit, and otherwise fails with `over_limit`. Nothing loads but the very bytes that saving the result gives.
-- Saved bytes with any one byte changed fail with `damaged`, as do any with a wrong signature or checksum. `unknown_version` is just for the others whose version isn't 1.
+- Saved bytes with any one byte changed fail with `damaged`, as do any with a wrong signature or checksum. `load` fails with `unknown_version` just when those are right and the version isn't 1.
 - Whatever the bytes, `load` only starts on the counters if those that the settings call for fit in the limit.
 - Every call ends. None panics, whatever the counts and their signs, apart from the one case below.
 
