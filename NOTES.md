@@ -1,6 +1,9 @@
 # Notes
 
-There are no open questions about the spec.
+## Open question
+Is it right to refuse a count that would take a counter more than 2^55 from 0? The ticket gives no
+limit. But that's where single updates used to panic, and a count gets there in one call, which
+rule 11 forbids. So on those inputs rule 11 outranks rule 13, and the call fails with `too_large`.
 
 ## Rules that must always hold
 1. Inserting a value and then removing it leaves no trace.
@@ -22,6 +25,9 @@ There are no open questions about the spec.
     what they load as can panic or hang.
 12. Equal populations save as the same bytes, and later releases load today's bytes with the same
     answers.
+13. Reporting a value with a count gives the same population as reporting it that many times, unless
+    it's refused as too large.
+14. An update that fails leaves the population as it was.
 
 Sums and loaded populations keep all of these, and take no more memory than a new one. Forged bytes
 have no true values behind them, so their answers may mean nothing.
@@ -39,8 +45,14 @@ have no true values behind them, so their answers may mean nothing.
 - A percentile is only called exact if every scale is.
 - `minus`, `plus`, `save` and `load` fail if a counter would be more than 2^54 from 0, so that later
   answers can't overflow. That includes the counters of the coarser exact scales, such as the size,
-  though they aren't saved. Updates can carry on from there, and panic only if a counter would be
-  more than 2^55 from 0.
+  though they aren't saved. Updates can carry on from there.
+- An update with a count checks its value first, then that the count isn't below 0, and then its
+  size. It fails with `too_large` just when a counter would end further from 0 than 2^55, and than
+  it was. So near that limit, one order of updates can fail where another doesn't.
+- Single updates can carry on from there too, and panic only if a counter would be more than
+  3 × 2^54 from 0. So whatever other calls came first, a panic takes over 2^54 of them.
+- An update with a count takes about as long whatever the count, and at most twice as long as a
+  single one.
 - Only a sum's own counters decide whether it's too large, so one order of adding can fail where
   another doesn't.
 - The limit on loading is compared with `bytes_used`, not with the budget. It may be any Int, and
