@@ -123,7 +123,7 @@ The proofs don't cover running out of memory, and they say nothing of how close 
 "None panics" doesn't mean that these calls pass under a `must not panic` of your own. Stet refuses `insert`, `remove`, `minus`, `plus` and `load` there, and may refuse `rank`, `count_between` and `percentile` too. Use `must only panic explicitly`, under which they all pass.
 
 ## What's checked at run time
-`insert` and `remove` panic if a counter would be more than 2^55 from 0. An update moves a counter by at most 1, so that takes over 2^54 of them after `new`, `minus`, `plus` or `load`, which is more than fifty years at ten million a second.
+`insert` and `remove` panic if a counter would be more than 3 × 2^54 from 0. An update moves a counter by at most 1, so that takes over 2^54 of them after `new`, `minus`, `plus` or `load`, which is more than fifty years at ten million a second.
 
 ## What's only tested
 - How close the estimates are, and how often their margins and bounds hold. These tests use fixed seeds.

@@ -3,9 +3,9 @@
 // Whether an update is a removal or an insertion.
 pub type Change = Int where it == -1 or it == 1
 
-// No counter is further from 0 than this. That leaves room to add up a counter from every scale,
-// and to subtract two such sums, without overflow.
-pub const ceiling = 1 << 55
+// No counter is further from 0 than this. That leaves room to add up a counter from each of 64
+// scales, and to subtract two such sums, without overflow.
+pub const ceiling = 3 << 54
 
 pub type Counter = Int where -ceiling <= it <= ceiling
 
@@ -24,7 +24,7 @@ pub inline fn changed(counter: Counter, change: Change) -> Counter {
   Counter.of(counter + change) else counter_is_full()
 }
 
-pub fn counter_is_full() -> never { panic("a counter can't be more than 2^55 from 0") }
+pub fn counter_is_full() -> never { panic("a counter can't be more than 3 × 2^54 from 0") }
 
 pub fn has_too_large(counters: [Counter]) -> Bool {
   claim result == not all_fit(counters, largest)

@@ -205,11 +205,11 @@ fn level_above(finer: [Counter]) -> List<Counter>? {
 // The count of all the blocks before this one, which takes at most one counter from each scale.
 pub fn ExactScales.count_before(self, block: Size) -> Int {
   require block < @blocks()
-  claim result == @counts()[..block].sum() and is_sum_of(result, 57)
+  claim result == @counts()[..block].sum() and is_sum_of(result, u64(block).bit_width())
 
   var count = 0, at = block
   for scale, level in @levels {
-    invariant is_sum_of(count, scale)
+    invariant 0 <= at <= block and is_sum_of(count, u64(block).bit_width() - u64(at).bit_width())
     invariant if scale < @levels.size {
       at < @levels[scale].size and count + @levels[scale][..at].sum() == @counts()[..block].sum()
     } else {

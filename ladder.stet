@@ -241,7 +241,7 @@ pub fn Ladder.find_rank(self, rank: Int) -> Bracket {
 // Finds a rank within an exact block by halving it. A rank that's too low or high goes to one end.
 fn Ladder.search(self, block: Size, rank: Int) -> u64 {
   require block < @exact.blocks()
-  proved require is_sum_of(rank, 121)
+  proved require is_sum_of(rank, 65)
   claim result <= @span and result >> @sketches.size == block
 
   var offset = u64(block) << @sketches.size, count = @exact.count_in(block), remaining = rank
@@ -249,8 +249,8 @@ fn Ladder.search(self, block: Size, rank: Int) -> u64 {
     // The search never leaves its exact block.
     invariant offset <= @span and offset >> @sketches.size == block
 
-    // This stays short of 256 counters, which is where an Int would overflow.
-    invariant is_sum_of(remaining, 121 + @sketches.size - scale)
+    // This stays short of 170 counters, which is where an Int would overflow.
+    invariant is_sum_of(remaining, 65 + @sketches.size - scale)
 
     middle = offset | (u64(1) << scale)
     if middle > @span { continue }
@@ -271,13 +271,13 @@ fn Ladder.search(self, block: Size, rank: Int) -> u64 {
 // How far out the worst count in a search may be. The way to the true value isn't known, so this
 // turns left and right alternately, which is the way on which errors build up the most.
 fn Ladder.search_margin(self) -> Int {
-  claim result >= 0 and is_sum_of(result, 63)
+  claim result >= 0 and is_sum_of(result, @sketches.size)
 
   var margin = 0
   for decoy in 0..decoys {
     var below = 0, count: Counter = 0
     for scale, sketch in reverse @sketches {
-      invariant is_sum_of(below, @sketches.size - scale) and is_sum_of(margin, 63)
+      invariant is_sum_of(below, @sketches.size - scale) and is_sum_of(margin, @sketches.size)
 
       left = left_half(count, sketch.noise(0, decoy))
       margin = max(margin, (below + left).abs())
@@ -295,7 +295,7 @@ fn Ladder.search_margin(self) -> Int {
 
 fn Ladder.count_below(self, offset: u64) -> Int {
   require offset <= @span
-  claim is_sum_of(result, 57 + 63)
+  claim is_sum_of(result, 64)
   claim if @starts_block(offset) { result == @exact.counts()[..@block_of(offset)].sum() }
 
   block = @block_of(offset)
@@ -311,7 +311,7 @@ fn Ladder.noise_below(self, offset: u64, decoy: Size) -> Int {
 
 // How much of the count of the exact block that holds this offset lies below it.
 fn Ladder.part_below(self, offset: u64, whole: Counter, lean: fn(Sketch, u64) -> Lean) -> Int {
-  claim is_sum_of(result, 63)
+  claim is_sum_of(result, @sketches.size)
 
   var below = 0, count = whole
 

@@ -58,5 +58,5 @@ pub proof fn carries_fit(totals: RowTotals, counters: [Int]) {
     )
   }
 
-  sum_bounds(range_list(0, rows), row => row_total(counters, row) / base, 0, 1 << 49)
+  sum_bounds(range_list(0, rows), row => row_total(counters, row) / base, 0, 1 << 50)
 }
