@@ -1,13 +1,14 @@
 // What exact and hashed counters have in common.
 
-// Whether an update is a removal or an insertion.
-pub type Change = Int where it == -1 or it == 1
-
 // No counter is further from 0 than this. That leaves room to add up a counter from each of 64
 // scales, and to subtract two such sums, without overflow.
 pub const ceiling = 3 << 54
 
 pub type Counter = Int where -ceiling <= it <= ceiling
+
+// How many insertions an update stands for, or below 0, how many removals. Any more would take a
+// counter past the ceiling, wherever it started.
+pub type Change = Int where -2 * ceiling <= it <= 2 * ceiling
 
 // Each sum or difference can double a counter, so they stop here. It then takes over 2^54 updates
 // to pass the ceiling, which is more than fifty years at ten million a second.

@@ -66,7 +66,7 @@ pub fn ExactScales.count_in(self, block: Size) -> Counter {
 pub fn ExactScales.add(edit self, block: Size, change: Change) {
   require block < @blocks()
   claim is_changed_at((old self).counts(), @counts(), block, change)
-  claim @is_within(old self, 1)
+  claim @is_within(old self, change.abs())
 
   before = @levels[0][block]
   @negative_blocks += Int(before + change < 0) - Int(before < 0)

@@ -1,6 +1,9 @@
 type Blocks = Int where 1 <= it <= 40
 
-test "exact scales agree with a plain list of counts" (blocks: Blocks, updates: [(u8, Change)]) {
+// No list of these is long enough to fill a counter.
+type Few = Int where -5 <= it <= 5
+
+test "exact scales agree with a plain list of counts" (blocks: Blocks, updates: [(u8, Few)]) {
   var scales = ExactScales.new(blocks), counts = List.filled(blocks, 0)
   for (pick, change) in updates {
     scales.add(Int(pick) % blocks, change)

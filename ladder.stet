@@ -78,7 +78,7 @@ pub spec fn Ladder.is_like(self, other: Ladder) -> Bool {
 
 pub fn Ladder.add(edit self, offset: u64, change: Change) {
   require offset <= @span
-  claim @is_updated(old self, offset, change) and @is_within(old self, 1)
+  claim @is_updated(old self, offset, change) and @is_within(old self, change.abs())
 
   @exact.add(@block_of(offset), change)
   for scale, edit sketch in @sketches { sketch.add(offset >> scale, change) }

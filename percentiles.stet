@@ -456,7 +456,7 @@ spec fn Population.is_updated(self, before: Population, value: Int, change: Chan
   @settings == before.settings
     and @settings.lowest <= value
     and @ladder.is_updated(before.ladder, @settings.offset_of(value), change)
-    and @ladder.is_within(before.ladder, 1)
+    and @ladder.is_within(before.ladder, change.abs())
 }
 
 spec fn Population.is_in_block(self, value: Int, block: Int) -> Bool {

@@ -45,7 +45,7 @@ pub fn Sketch.is_like(self, other: Sketch) -> Bool {
 }
 
 pub fn Sketch.add(edit self, block: u64, change: Change) {
-  claim @is_updated(old self, block, change) and @is_within(old self, 1)
+  claim @is_updated(old self, block, change) and @is_within(old self, change.abs())
 
   hash = mix((block / 2) +% @key)
   lean = if block % 2 == 0 { change } else { -change }
@@ -56,7 +56,7 @@ pub fn Sketch.add(edit self, block: u64, change: Change) {
           + if at % rows < row { change * weight(@key, @columns, block, at) } else { 0 }
     }
 
-    @add_at(place(hash, row, @columns), row, sign(hash, row) * lean)
+    @add_at(place(hash, row, @columns), row, signed(hash, row, lean))
   }
 }
 
@@ -200,6 +200,13 @@ fn place(hash: u64, row: Row, columns: Size) -> Int {
 }
 
 fn sign(hash: u64, row: Row) -> Int { 1 - 2 * Int((hash >> row) & 1) }
+
+// Every update does this hundreds of times, and choosing is quicker than multiplying.
+fn signed(hash: u64, row: Row, change: Change) -> Change {
+  claim result == sign(hash, row) * change
+
+  if hash & (u64(1) << row) == 0 { change } else { -change }
+}
 
 // A bit of the hash that no row's sign uses.
 fn coin(hash: u64) -> Bool { (hash >> rows) & 1 == 1 }

@@ -20,6 +20,16 @@ test "a pair that has the sketch to itself is read exactly" (
   expect sketch.lean(u64(pair)).amount == Int(lefts) - Int(rights)
 }
 
+test "a change of any size is the same as that many changes of 1" (key: u64, updates: [(u8, i8)]) {
+  var at_once = Sketch.new(2, key), singly = Sketch.new(2, key)
+  for (block, change) in updates {
+    at_once.add(block, change)
+    for _ in 0..Int(change).abs() { singly.add(block, Int(change).sign()) }
+  }
+
+  expect at_once == singly
+}
+
 test "a few crowded blocks don't disturb the other readings" {
   var sketch = Sketch.new(200, u64(each(0..5)))
   for block in [u64(0), 64, 4096] {

@@ -6,6 +6,7 @@
 
 part proofs/totals
 
+import hint
 import ./counters { Change, Counter, ceiling }
 import ./layout { rows }
 
@@ -53,6 +54,7 @@ pub inline fn RowTotals.add(edit self, row: Int, amount: Counter) {
   if 0 <= sum < base {
     @remainders[row] = sum
   } else {
+    hint.cold_path()
     @remainders[row] = sum.floor_mod(base)
     @carries += sum.floor_div(base)
   }
@@ -63,12 +65,7 @@ pub fn RowTotals.any_exceeds(self, limit: Counter) -> Bool {
 }
 
 // How much further from 0 a change takes a counter.
-pub fn growth(counter: Counter, change: Change) -> Change {
-  claim result == (counter + change).abs() - counter.abs()
-
-  // This is -1 if their signs differ. Every update does it hundreds of times, so it doesn't branch.
-  ((counter * change) >> 63) | 1
-}
+pub fn growth(counter: Counter, change: Change) -> Int { (counter + change).abs() - counter.abs() }
 
 pub spec fn RowTotals.are_of(self, counters: [Int]) -> Bool {
   opaque

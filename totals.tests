@@ -14,6 +14,10 @@ test growth {
   3, -1  => -1
   -1, 1  => -1
   -1, -1 => 1
+  3, 10  => 10
+  3, -6  => 0
+  3, -10 => 4
+  -10, 3 => -3
 }
 
 test "a row may add up to the limit, and no more" (small: [i8]) {
