@@ -10,8 +10,11 @@ pub type Counter = Int where -ceiling <= it <= ceiling
 // counter past the ceiling, wherever it started.
 pub type Change = Int where -2 * ceiling <= it <= 2 * ceiling
 
-// Each sum or difference can double a counter, so they stop here. It then takes over 2^54 updates
-// to pass the ceiling, which is more than fifty years at ten million a second.
+// An update with a count stops here. It then takes over 2^54 single updates to pass the ceiling,
+// which is more than fifty years at ten million a second.
+pub const reach = 1 << 55
+
+// Each sum or difference can double a counter, so they stop here.
 pub const largest = 1 << 54
 
 // Whether a number is no further from 0 than a sum of this many counters can be.
@@ -23,6 +26,14 @@ pub inline fn changed(counter: Counter, change: Change) -> Counter {
   claim result == counter + change
 
   Counter.of(counter + change) else counter_is_full()
+}
+
+// Whether an update with a count may change this counter. One that single updates have taken out of
+// reach can still be brought back.
+pub inline fn has_room(counter: Counter, change: Change) -> Bool {
+  claim result == stays_in_reach(counter, change)
+
+  -reach <= counter + change <= reach or (counter + change).abs() <= counter.abs()
 }
 
 pub fn counter_is_full() -> never { panic("a counter can't be more than 3 × 2^54 from 0") }
@@ -66,6 +77,10 @@ pub fn merge(these: [Counter], those: [Counter]) -> List<Counter>? {
   }
 
   counters
+}
+
+pub spec fn stays_in_reach(counter: Int, change: Int) -> Bool {
+  (counter + change).abs() <= max(1 << 55, counter.abs())
 }
 
 // Whether no counter is further from 0 than the limit.

@@ -6,8 +6,8 @@ part proofs/exact
 
 import cursor { Cursor }
 import ./counters {
-  Change, Counter, all_fit, are_within, can_merge, changed, difference, has_too_large,
-  is_difference, is_merge, is_sum_of, largest, merge,
+  Change, Counter, all_fit, are_within, can_merge, changed, difference, has_room, has_too_large,
+  is_difference, is_merge, is_sum_of, largest, merge, stays_in_reach,
 }
 import ./encoding { counters_bytes, put_counters, read_counters }
 
@@ -83,6 +83,40 @@ pub fn ExactScales.add(edit self, block: Size, change: Change) {
     counter = changed(counter, change)
     at /= 2
   }
+}
+
+// Returns false, and changes nothing, if a counter has no room. It checks as it goes, since a
+// separate pass would take as long as the update.
+pub fn ExactScales.try_add(edit self, block: Size, change: Change) -> Bool {
+  require block < @blocks()
+  claim result == (old self).has_room_for(block, change)
+  claim if result {
+    is_changed_at((old self).counts(), @counts(), block, change)
+      and @is_within(old self, change.abs())
+  } else {
+    identical(self, old self)
+  }
+
+  before = @levels[0][block]
+  var at = block
+  for scale in 0..@levels.size {
+    edit counter = @levels[scale][at]
+    if not has_room(counter, change) {
+      at = block
+      for done in 0..scale {
+        @levels[done][at] -= change
+        at /= 2
+      }
+
+      return false
+    }
+
+    counter += change
+    at /= 2
+  }
+
+  @negative_blocks += Int(before + change < 0) - Int(before < 0)
+  true
 }
 
 // Returns none if a counter would be too large.
@@ -249,6 +283,14 @@ pub fn ExactScales.block_of_rank(self, rank: Int) -> Size {
 
 // The count in each block. Everything else is determined by these.
 pub spec fn ExactScales.counts(self) -> [Int] { @levels[0] }
+
+// Whether every counter that covers this block would stay in reach.
+pub spec fn ExactScales.has_room_for(self, block: Int, change: Int) -> Bool {
+  every scale, level in @levels {
+    at = ancestor(block, scale)
+    0 <= at < level.size and stays_in_reach(level[at], change)
+  }
+}
 
 pub spec fn ExactScales.is_within(self, other: ExactScales, distance: Int) -> Bool {
   @levels.size == other.levels.size

@@ -84,6 +84,26 @@ pub fn Ladder.add(edit self, offset: u64, change: Change) {
   for scale, edit sketch in @sketches { sketch.add(offset >> scale, change) }
 }
 
+// Returns false, and changes nothing, if a counter has no room.
+pub fn Ladder.try_add(edit self, offset: u64, change: Change) -> Bool {
+  require offset <= @span
+  claim result == (old self).has_room_for(offset, change)
+  claim if result {
+    @is_updated(old self, offset, change) and @is_within(old self, change.abs())
+  } else {
+    identical(self, old self)
+  }
+
+  for scale, sketch in @sketches {
+    if not sketch.can_add(offset >> scale, change) { return false }
+  }
+
+  if not @exact.try_add(@block_of(offset), change) { return false }
+
+  for scale, edit sketch in @sketches { sketch.add(offset >> scale, change) }
+  true
+}
+
 // Returns none if a counter would be too large.
 pub fn Ladder.minus(self, earlier: Ladder) -> Ladder? {
   proved require @is_like(earlier)
@@ -393,6 +413,12 @@ pub spec fn Ladder.is_updated(self, before: Ladder, offset: u64, change: Change)
     and every scale, sketch in @sketches {
       sketch.is_updated(before.sketches[scale], offset >> scale, change)
     }
+}
+
+// Whether this change would leave every counter within 2^55 of 0, or no further than it is.
+pub spec fn Ladder.has_room_for(self, offset: u64, change: Int) -> Bool {
+  @exact.has_room_for(offset >> @sketches.size, change)
+    and every scale, sketch in @sketches { sketch.has_room_for(offset >> scale, change) }
 }
 
 pub spec fn Ladder.is_net_of(self, later: Ladder, earlier: Ladder) -> Bool {

@@ -12,8 +12,8 @@ part proofs/sketch
 
 import cursor { Cursor }
 import ./counters {
-  Change, Counter, all_fit, are_within, can_merge, changed, difference, has_too_large,
-  is_difference, is_merge, largest, merge,
+  Change, Counter, all_fit, are_within, can_merge, changed, difference, has_room, has_too_large,
+  is_difference, is_merge, largest, merge, stays_in_reach,
 }
 import ./encoding { counters_bytes, put_counters, read_counters }
 import ./layout { rows }
@@ -42,6 +42,19 @@ pub fn Sketch.counter_count(self) -> Size { @counters.size }
 // Whether two sketches put each block in the same counters.
 pub fn Sketch.is_like(self, other: Sketch) -> Bool {
   @key == other.key and @columns == other.columns
+}
+
+// Whether each counter that `add` would change has room.
+pub fn Sketch.can_add(self, block: u64, change: Change) -> Bool {
+  claim result == @has_room_for(block, change)
+
+  hash = mix((block / 2) +% @key)
+  lean = if block % 2 == 0 { change } else { -change }
+  for row in 0..rows {
+    if not has_room(@counters[place(hash, row, @columns)], signed(hash, row, lean)) { return false }
+  }
+
+  true
 }
 
 pub fn Sketch.add(edit self, block: u64, change: Change) {
@@ -253,6 +266,12 @@ pub spec fn Sketch.rows_are_at_most(self, limit: Int) -> Bool {
 pub spec fn Sketch.is_updated(self, before: Sketch, block: u64, change: Change) -> Bool {
   @is_like(before) and every at in 0..@counters.size {
     @counters[at] == before.counters[at] + change * weight(@key, @columns, block, at)
+  }
+}
+
+pub spec fn Sketch.has_room_for(self, block: u64, change: Int) -> Bool {
+  every at, counter in @counters {
+    stays_in_reach(counter, change * weight(@key, @columns, block, at))
   }
 }
 
