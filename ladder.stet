@@ -406,7 +406,7 @@ pub spec fn Ladder.rows_are_at_most(self, limit: Int) -> Bool {
   every sketch in @sketches { sketch.rows_are_at_most(limit) }
 }
 
-pub spec fn Ladder.is_updated(self, before: Ladder, offset: u64, change: Change) -> Bool {
+pub spec fn Ladder.is_updated(self, before: Ladder, offset: u64, change: Int) -> Bool {
   @span == before.span
     and @sketches.size == before.sketches.size
     and is_changed_at(before.exact.counts(), @exact.counts(), offset >> @sketches.size, change)

@@ -3,7 +3,8 @@
 
 pub module
 
-// The one panic is for a counter that's passed its ceiling, which would take decades of updates.
+// The one panic is for a counter that's passed its ceiling, which would take decades of single
+// updates.
 must only panic explicitly
 must terminate
 
@@ -45,6 +46,21 @@ pub data OutOfRange { value: Int }
 
 OutOfRange is Shown {
   fn text(self) -> Text { "{@value} is outside the population's range" }
+}
+
+// Why the count that was given with a value is refused.
+pub type CountError =
+  | count_below_zero
+  // A counter would end further from 0 than 2^55, and than it was.
+  | too_large
+
+CountError is Shown {
+  fn text(self) -> Text {
+    match self {
+      :count_below_zero => "the count is below zero"
+      :too_large => "the update would leave the population with a count that's too large"
+    }
+  }
 }
 
 // A count of values.
@@ -227,6 +243,43 @@ fn Population.update(edit self, value: Int, change: Change) fails OutOfRange {
   if not (@settings.lowest <= value <= @settings.highest) { fail OutOfRange { value } }
 
   @ladder.add(@settings.offset_of(value), change)
+}
+
+// Reports that a value has entered this many times, which takes about as long whatever the count.
+// If this fails, nothing has changed.
+pub fn Population.insert_many(edit self, value: Int, count: Int) fails OutOfRange | CountError {
+  claim never panics
+
+  @update_many(value, count, 1)
+}
+
+// Reports that a value has left this many times, which may be more than are there. If this fails,
+// nothing has changed.
+pub fn Population.remove_many(edit self, value: Int, count: Int) fails OutOfRange | CountError {
+  claim never panics
+
+  @update_many(value, count, -1)
+}
+
+type Direction = Int where it == -1 or it == 1
+
+fn Population.update_many(edit self, value: Int, count: Int, direction: Direction)
+    fails OutOfRange | CountError {
+  spec in_range = (old @settings).lowest <= value <= (old @settings).highest
+  claim (fails OutOfRange) == not in_range
+  claim (fails CountError.count_below_zero) == (in_range and count < 0)
+  claim succeeds == (count >= 0 and (old self).has_room_for(value, direction * count))
+  claim if fails {
+    identical(self, old self)
+  } else {
+    @is_updated(old self, value, direction * count)
+  }
+
+  if not (@settings.lowest <= value <= @settings.highest) { fail OutOfRange { value } }
+  if count < 0 { fail CountError.count_below_zero }
+
+  change = Change.of(direction * count) else fail CountError.too_large
+  if not @ladder.try_add(@settings.offset_of(value), change) { fail CountError.too_large }
 }
 
 // The population that holds just the updates made since an earlier snapshot. Its counts are net
@@ -452,11 +505,16 @@ fn Settings.offset_of(self, value: Int) -> u64 {
   u64(i128(value) - @lowest)
 }
 
-spec fn Population.is_updated(self, before: Population, value: Int, change: Change) -> Bool {
+spec fn Population.is_updated(self, before: Population, value: Int, change: Int) -> Bool {
   @settings == before.settings
     and @settings.lowest <= value
     and @ladder.is_updated(before.ladder, @settings.offset_of(value), change)
     and @ladder.is_within(before.ladder, change.abs())
+}
+
+spec fn Population.has_room_for(self, value: Int, change: Int) -> Bool {
+  @settings.lowest <= value <= @settings.highest
+    and @ladder.has_room_for(@settings.offset_of(value), change)
 }
 
 spec fn Population.is_in_block(self, value: Int, block: Int) -> Bool {

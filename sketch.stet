@@ -263,7 +263,7 @@ pub spec fn Sketch.rows_are_at_most(self, limit: Int) -> Bool {
   every row in 0..rows { row_total(@counters, row) <= limit }
 }
 
-pub spec fn Sketch.is_updated(self, before: Sketch, block: u64, change: Change) -> Bool {
+pub spec fn Sketch.is_updated(self, before: Sketch, block: u64, change: Int) -> Bool {
   @is_like(before) and every at in 0..@counters.size {
     @counters[at] == before.counters[at] + change * weight(@key, @columns, block, at)
   }

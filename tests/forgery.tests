@@ -107,6 +107,13 @@ fn try_every_call(take population: Population) {
   expect population.minus(before) == population_of(before.settings, [before.settings.highest])
   population.remove(population.settings.highest)
   expect population == before
+
+  // There's always room for this count, and never for that one.
+  population.insert_many(value, 1 << 54)
+  expect population.rank(value).margin >= 0
+  population.remove_many(value, 1 << 54)
+  expect population.remove_many(value, (3 << 54) + 1) fails :too_large
+  expect population == before
 }
 
 test "altered bytes are refused, or else save as themselves and can be used" (

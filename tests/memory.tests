@@ -29,6 +29,8 @@ test "however a population is made it keeps to its budget, and using it takes no
     other.insert(a)
     other.insert(b)
     other.remove(a)
+    other.insert_many(a, 500)
+    other.remove_many(a, 200)
     _ = other.rank(a)
     _ = other.percentile(50)
   })
