@@ -100,10 +100,26 @@ pub fn ExactScales.try_add(edit self, block: Size, change: Change) -> Bool {
   before = @levels[0][block]
   var at = block
   for scale in 0..@levels.size {
+    invariant @levels.size == (old @levels).size and at == ancestor(block, scale)
+    invariant every k in scale..@levels.size { @levels[k] == (old @levels)[k] }
+    invariant every k in 0..scale {
+      is_changed_at((old @levels)[k], @levels[k], ancestor(block, k), change)
+        and stays_in_reach((old @levels)[k][ancestor(block, k)], change)
+    }
+
     edit counter = @levels[scale][at]
     if not has_room(counter, change) {
       at = block
       for done in 0..scale {
+        invariant @levels.size == (old @levels).size and at == ancestor(block, done)
+        invariant every k in 0..@levels.size {
+          if done <= k < scale {
+            is_changed_at((old @levels)[k], @levels[k], ancestor(block, k), change)
+          } else {
+            @levels[k] == (old @levels)[k]
+          }
+        }
+
         @levels[done][at] -= change
         at /= 2
       }

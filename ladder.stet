@@ -87,6 +87,7 @@ pub fn Ladder.add(edit self, offset: u64, change: Change) {
 // Returns false, and changes nothing, if a counter has no room.
 pub fn Ladder.try_add(edit self, offset: u64, change: Change) -> Bool {
   require offset <= @span
+  claim never panics
   claim result == (old self).has_room_for(offset, change)
   claim if result {
     @is_updated(old self, offset, change) and @is_within(old self, change.abs())
@@ -100,7 +101,11 @@ pub fn Ladder.try_add(edit self, offset: u64, change: Change) -> Bool {
 
   if not @exact.try_add(@block_of(offset), change) { return false }
 
-  for scale, edit sketch in @sketches { sketch.add(offset >> scale, change) }
+  for scale, edit sketch in @sketches {
+    prove sketch.has_room_for(offset >> scale, change)
+    sketch.add(offset >> scale, change)
+  }
+
   true
 }
 

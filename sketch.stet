@@ -69,6 +69,12 @@ pub fn Sketch.add(edit self, block: u64, change: Change) {
           + if at % rows < row { change * weight(@key, @columns, block, at) } else { 0 }
     }
 
+    spec here = place(hash, row, @columns)
+    prove change * weight(@key, @columns, block, here) == signed(hash, row, lean)
+    prove if (old self).has_room_for(block, change) {
+      stays_in_reach(@counters[here], signed(hash, row, lean))
+    }
+
     @add_at(place(hash, row, @columns), row, signed(hash, row, lean))
   }
 }
