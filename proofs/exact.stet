@@ -69,6 +69,33 @@ pub proof fn merged_scales_fit(
   }
 }
 
+pub proof fn scales_have_room(scales: ExactScales, block: Int, change: Int) {
+  require 0 <= block < scales.counts().size
+  require change == 0 or (scales.fits(largest) and change.abs() <= largest)
+  claim scales.has_room_for(block, change)
+
+  prove every k in 0..scales.levels.size { 0 <= ancestor(block, k) < scales.levels[k].size }
+}
+
+// A change to one block is a change to just the counter that covers it at each scale.
+pub proof fn changed_scales_fit(
+  before: ExactScales,
+  after: ExactScales,
+  block: Int,
+  change: Int,
+  limit: Int,
+) {
+  require before.has_room_for(block, change)
+  require is_changed_at(before.counts(), after.counts(), block, change)
+  require limit >= 1 << 55, before.fits(limit)
+  claim after.fits(limit)
+
+  shapes_agree(before.levels, after.levels)
+  prove every k in 0..after.levels.size {
+    is_changed_at(before.levels[k], after.levels[k], ancestor(block, k), change)
+  }
+}
+
 pub proof fn scales_are_compact(scales: ExactScales) {
   require scales.fits(largest)
   claim scales.saved_bytes().size <= 8 * scales.counter_count()

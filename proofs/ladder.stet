@@ -2,7 +2,9 @@
 
 part of ladder
 
-import ../exact { counters_for, merged_scales_fit, scales_are_compact }
+import ../exact {
+  counters_for, merged_scales_fit, scales_are_compact, scales_have_room, changed_scales_fit,
+}
 import ../sketch {
   Step, is_sound, larger_factors_weigh_more, sketch_holds_difference, sketch_holds_update,
   sketch_is_compact, sound_rows_fit, undoing_subtracts, undone, weighted,
@@ -118,6 +120,27 @@ pub proof fn merge_fits(one: Ladder, other: Ladder, both: Ladder, limit: Int) {
   prove every scale, sketch in both.sketches {
     sketch.fits(limit) == one.sketches[scale].can_merge(other.sketches[scale], limit)
   }
+}
+
+pub proof fn ladder_has_room(ladder: Ladder, offset: u64, change: Int) {
+  require offset <= ladder.span, change == 0 or (ladder.fits(largest) and change.abs() <= largest)
+  claim ladder.has_room_for(offset, change)
+
+  scales_have_room(ladder.exact, offset >> ladder.sketches.size, change)
+}
+
+pub proof fn update_in_reach_fits(
+  before: Ladder,
+  after: Ladder,
+  offset: u64,
+  change: Int,
+  limit: Int,
+) {
+  require before.has_room_for(offset, change), after.is_updated(before, offset, change)
+  require limit >= 1 << 55, before.fits(limit)
+  claim after.fits(limit)
+
+  changed_scales_fit(before.exact, after.exact, offset >> after.sketches.size, change, limit)
 }
 
 pub proof fn ladder_is_compact(ladder: Ladder) {

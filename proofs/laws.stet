@@ -4,7 +4,10 @@
 part of percentiles
 
 import ../exact { counts_determine_scales }
-import ../ladder { difference_is_held, merge_fits, sound_ladders_pass, update_is_held }
+import ../ladder {
+  difference_is_held, ladder_has_room, merge_fits, sound_ladders_pass, update_in_reach_fits,
+  update_is_held,
+}
 import ../sketch { Step, count_of, undone }
 
 data Update { value: Int, is_insertion: Bool }
@@ -18,6 +21,84 @@ fn Population.apply(edit self, update: Update) {
   claim if succeeds { @is_updated(old self, update.value, update.change()) }
 
   if update.is_insertion { @insert(update.value) } else { @remove(update.value) }
+}
+
+fn Population.apply_many(edit self, update: Update, count: Int) {
+  claim succeeds == (count >= 0 and (old self).has_room_for(update.value, update.change() * count))
+  claim if fails {
+    identical(self, old self)
+  } else {
+    @is_updated(old self, update.value, update.change() * count)
+  }
+
+  if update.is_insertion {
+    @insert_many(update.value, count)
+  } else {
+    @remove_many(update.value, count)
+  }
+}
+
+// An update with a count gives the same population as making it that many times.
+fn a_count_repeats_the_update(population: Population, update: Update, count: Int) -> Bool {
+  claim succeeds == (count >= 0 and population.has_room_for(update.value, update.change() * count))
+  claim if succeeds { result }
+
+  var at_once = copy population, singly = copy population
+  at_once.apply_many(update, count)
+  spec offset = population.settings.offset_of(update.value)
+  for done in 0..count {
+    invariant singly.settings == population.settings
+    invariant singly.ladder.is_updated(population.ladder, offset, update.change() * done)
+
+    singly.apply(update)
+  }
+
+  proof counts_determine_scales(at_once.ladder.exact, singly.ladder.exact)
+  at_once == singly
+}
+
+// A count of 0 always succeeds and changes nothing, if its value is in range.
+fn a_count_of_zero_does_nothing(edit population: Population, update: Update) {
+  claim succeeds == (population.settings.lowest <= update.value <= population.settings.highest)
+  claim identical(population, old population)
+
+  proof if population.settings.lowest <= update.value <= population.settings.highest {
+    ladder_has_room(population.ladder, population.settings.offset_of(update.value), 0)
+  }
+
+  population.apply_many(update, 0)
+  proof counts_determine_scales(population.ladder.exact, (old population).ladder.exact)
+}
+
+// Whatever can be saved has room for any count up to 2^54.
+fn ordinary_counts_are_accepted(edit population: Population, update: Update, count: Int) {
+  proved require population.ladder.fits(1 << 54) and 0 <= count <= 1 << 54
+  claim succeeds == (population.settings.lowest <= update.value <= population.settings.highest)
+
+  proof if population.settings.lowest <= update.value <= population.settings.highest {
+    ladder_has_room(
+      population.ladder,
+      population.settings.offset_of(update.value),
+      update.change() * count,
+    )
+  }
+
+  population.apply_many(update, count)
+}
+
+// No count uses up the room that single updates need, between 2^55 and the ceiling.
+fn counts_leave_room(edit population: Population, update: Update, count: Int, limit: Int) {
+  proved require limit >= 1 << 55 and population.ladder.fits(limit)
+  claim population.ladder.fits(limit)
+
+  population.apply_many(update, count)
+  proof update_in_reach_fits(
+    (old population).ladder,
+    population.ladder,
+    population.settings.offset_of(update.value),
+    update.change() * count,
+    limit,
+  )
 }
 
 // An insertion and a removal of the same value cancel, whichever is first.
