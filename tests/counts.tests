@@ -1,5 +1,6 @@
 // Updates that give a count with the value.
 import percentiles { CountError, Population, Settings }
+import random
 import ./samples { Budget, Value, doubled, population_of, small, thousand, updated }
 
 fn report(edit population: Population, value: Int, count: Int, is_insert: Bool) {
@@ -50,6 +51,57 @@ test "a count is the same as that many single updates" (
   }
 
   expect population == updated(settings, singles)
+}
+
+// Far too many to make singly, and few enough that no generated list fills a counter.
+type Large = Int where 0 <= it <= 1 << 44
+
+fn reported(settings: Settings, reports: [(Value, Large, Bool)]) -> Population {
+  var population = Population.new(settings)
+  for (value, count, is_insert) in reports { report(edit population, value, count, is_insert) }
+  population
+}
+
+test "large counts can be reordered, split, subtracted and undone" (
+  budget: Budget,
+  seed: Int,
+  earlier: [(Value, Large, Bool)],
+  later: [(Value, Large, Bool)],
+) {
+  settings = small(budget, seed)
+  var whole = reported(settings, earlier + later)
+  var shuffled = earlier + later
+  var rng = random.new(seed)
+  rng.shuffle(edit shuffled)
+  expect reported(settings, shuffled) == whole
+  expect reported(settings, earlier).plus(reported(settings, later)) == whole
+  expect whole.minus(reported(settings, earlier)) == reported(settings, later)
+
+  for (value, count, is_insert) in later { report(edit whole, value, count, not is_insert) }
+  expect whole == reported(settings, earlier)
+}
+
+test "with large counts, exact answers are true and there's always a percentile" (
+  budget: Budget,
+  seed: Int,
+  offers: [(Value, Large)],
+) {
+  population = reported(small(budget, seed), offers.map(((value, count)) => (value, count, true)))
+  ranks =
+    List.filled_by(101, top => offers.sum(((value, count)) => if value <= top { count } else { 0 }))
+  for value, rank in ranks {
+    estimate = population.rank(value)
+    if estimate.is_exact { expect estimate.count == rank }
+  }
+
+  if ranks[100] == 0 {
+    expect population.percentile(50) fails :empty
+    return
+  }
+
+  step = Int(population.exact_block_size())
+  median = ranks.partition_point(rank => 2 * rank < ranks[100])
+  expect population.percentile(50).value / step == median / step
 }
 
 test "a count of 0 changes nothing, and nor does one below 0, which is refused" {
