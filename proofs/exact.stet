@@ -73,8 +73,6 @@ pub proof fn scales_have_room(scales: ExactScales, block: Int, change: Int) {
   require 0 <= block < scales.counts().size
   require change == 0 or (scales.fits(largest) and change.abs() <= largest)
   claim scales.has_room_for(block, change)
-
-  prove every k in 0..scales.levels.size { 0 <= ancestor(block, k) < scales.levels[k].size }
 }
 
 // A change to one block is a change to just the counter that covers it at each scale.
