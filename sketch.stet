@@ -12,8 +12,8 @@ part proofs/sketch
 
 import cursor { Cursor }
 import ./counters {
-  Change, Counter, all_fit, are_within, can_merge, changed, difference, has_room, has_too_large,
-  is_difference, is_merge, largest, merge, stays_in_reach,
+  Change, Counter, all_fit, are_within, can_merge, ceiling, counter_is_full, difference, has_room,
+  has_too_large, is_difference, is_merge, largest, merge, stays_in_reach,
 }
 import ./encoding { counters_bytes, put_counters, read_counters }
 import ./layout { rows }
@@ -88,7 +88,10 @@ inline fn Sketch.add_at(edit self, at: Size, row: Row, change: Change) {
   proof carries_fit(@totals, @counters)
   counter = @counters[at]
   amount = growth(counter, change)
-  @counters[at] = changed(counter, change)
+
+  // This is quicker than `changed` here, since `growth` needs the same distance from 0.
+  if (counter + change).abs() > ceiling { counter_is_full() }
+  @counters[at] = counter + change
   @totals.add(row, amount)
 
   proof totals_after_change(old @counters, @counters, at)

@@ -6,7 +6,6 @@
 
 part proofs/totals
 
-import hint
 import ./counters { Change, Counter, ceiling }
 import ./layout { rows }
 
@@ -54,7 +53,6 @@ pub inline fn RowTotals.add(edit self, row: Int, amount: Counter) {
   if 0 <= sum < base {
     @remainders[row] = sum
   } else {
-    hint.cold_path()
     @remainders[row] = sum.floor_mod(base)
     @carries += sum.floor_div(base)
   }
