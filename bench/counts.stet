@@ -15,11 +15,11 @@ fn squares_are_quick() -> Bool {
   population.size() == 500_000_000_000 and elapsed < 10s
 }
 
-// The two take turns in short rounds, and only the best of each counts, so that a busy machine
-// doesn't decide the result.
+// The two take turns in short rounds, and the median round decides, so that a busy machine slows
+// both alike.
 fn keeps_up(settings: Settings, count: Int) -> Bool {
   values = List.filled_by(batch, i => i * i * 7919 % settings.highest)
-  var population = Population.new(settings), singly = 1h, counted = 1h
+  var population = Population.new(settings), percents = List<Int>()
   for _ in 0..rounds {
     start = Clock.monotonic()
     for value in values {
@@ -33,14 +33,12 @@ fn keeps_up(settings: Settings, count: Int) -> Bool {
       population.remove_many(value, count)
     }
 
-    counted = min(counted, Clock.monotonic() - middle)
-    singly = min(singly, middle - start)
+    percents.push(100 * (Clock.monotonic() - middle).micros() / (middle - start).micros())
   }
 
-  Console.print(
-    "up to {settings.highest}, count {count}: {2 * batch} updates in {counted}, or {singly} singly"
-  )
-  population == Population.new(settings) and counted <= singly * 2
+  median = percents.sorted()[rounds / 2]
+  Console.print("up to {settings.highest}, a count of {count} takes {median}% of a single update")
+  population == Population.new(settings) and median <= 200
 }
 
 fn main() -> u8 {
