@@ -30,6 +30,7 @@ demo/main.stet is a longer example.
 |-|-|
 | `Population.new(settings)` | Makes an empty population. By default it takes any Int, in 1 MiB. A budget of 5,200 bytes or more is always accepted, though a small one gives wide margins. |
 | `insert(value)`, `remove(value)` | Report a value. They fail if it's outside `lowest` to `highest`. |
+| `insert_many(value, count)`, `remove_many(value, count)` | Report a value that many times at once. |
 | `size()` | Insertions less removals, exactly. |
 | `rank(value)` | How many values are at or below this one, as an `Estimate { count, margin, is_exact }`. |
 | `count_between(low, high)` | The same for a range, including both ends. |
@@ -40,6 +41,33 @@ demo/main.stet is a longer example.
 | `Population.load(bytes, limit_bytes)` | The population that was saved, if its counters fit in the limit. That's 64 MiB if you leave it out. |
 | `exact_block_size()` | A range is exact if it's made of whole blocks of this size, counting from `lowest`. |
 | `bytes_used()` | What the counters take. The budget doesn't cover up to 96 bytes of bookkeeping for each scale, or the allocator's rounding, which can add about a quarter. |
+
+## Many of one value
+Give a count with a value, and the population is just as if you had reported it that many times.
+
+```stet
+import local/percentiles { Population, Settings }
+
+fn main() {
+  // Each offer counts once for every share in it.
+  var prices = Population.new(Settings { lowest: 0, highest: 999 })
+  prices.insert_many(10, 300)
+  prices.insert_many(20, 100)
+  prices.insert_many(30, 600)
+  Console.print("{prices.size()} shares, with a median price of {prices.percentile(50)}")
+
+  prices.remove_many(30, 500)
+  Console.print("{prices.size()} shares, with a median price of {prices.percentile(50)}")
+}
+```
+```text
+1000 shares, with a median price of exactly 30
+500 shares, with a median price of exactly 10
+```
+A count of 0 changes nothing, and you may remove more than are there. Whatever the count, a call takes one to two times as long as a single update. One that fails changes nothing, and gives the first of these that applies:
+1. `OutOfRange`, if the value is outside `lowest` to `highest`.
+2. `count_below_zero`.
+3. `too_large`, if a counter would end further from 0 than 2^55, and than it was. With no negative counts, that's a size of over 36 quadrillion. `save`, `plus` and `minus` stop at half of that.
 
 ## Saving, loading and adding
 Each machine can save its population, and another can load them and add them up. A value may enter on one machine and leave on another.
@@ -99,9 +127,11 @@ bench/main.stet inserts ten million log-normal file sizes and removes half of th
 
 ## What's proved
 The rules about several calls are in proofs/laws.stet, and the rest are claims in percentiles.stet.
+- An update with a count that succeeds gives just the population that so many single updates would. One that fails changes nothing.
+- It fails with `OutOfRange` just when its value is out of range, and otherwise with `count_below_zero` just when the count is below 0. Any other fails just when a counter would end further from 0 than 2^55, and than it was. So a count of 0 always succeeds, and so does any up to 2^54 on a population that can be saved.
 - Inserting a value and removing it, in either order, leaves every counter as it was.
 - Swapping two updates makes no difference, so no order of them does.
-- An update fails just when its value is out of range, and then changes nothing.
+- A single update fails just when its value is out of range, and then changes nothing.
 - Every population's counters, at 8 bytes each, fit in `memory_bytes`, and a scale is exact if it would fit in an equal share of that. With `lowest` at most `highest`, 5,200 bytes are always accepted.
 - After any updates to a new population, its size is right, and so is any rank, range count or percentile that says it's exact.
 - A range that's made of whole exact blocks says that it's exact.
@@ -118,12 +148,14 @@ The rules about several calls are in proofs/laws.stet, and the rest are claims i
 - Whatever the bytes, `load` only starts on the counters if those that the settings call for fit in the limit.
 - Every call ends. None panics, whatever the counts and their signs, apart from the one case below.
 
+Apart from the first two, the rules about updates are proved of single ones, in lists of up to 2^48. The first rule carries them over to counts that add up to no more than that.
+
 The proofs don't cover running out of memory, and they say nothing of how close an estimate is within an exact block.
 
-"None panics" doesn't mean that these calls pass under a `must not panic` of your own. Stet refuses `insert`, `remove`, `minus`, `plus` and `load` there, and may refuse `rank`, `count_between` and `percentile` too. Use `must only panic explicitly`, under which they all pass.
+"None panics" doesn't mean that these calls pass under a `must not panic` of your own. Stet refuses `insert`, `remove`, `insert_many`, `remove_many`, `minus`, `plus` and `load` there, and may refuse `rank`, `count_between` and `percentile` too. Use `must only panic explicitly`, under which they all pass.
 
 ## What's checked at run time
-`insert` and `remove` panic if a counter would be more than 3 × 2^54 from 0. An update moves a counter by at most 1, so that takes over 2^54 of them after `new`, `minus`, `plus` or `load`, which is more than fifty years at ten million a second.
+`insert` and `remove` panic if a counter would be more than 3 × 2^54 from 0. Each moves a counter by at most 1, and no other call takes one past 2^55. So that takes over 2^54 of them, which is more than fifty years at ten million a second. `insert_many` and `remove_many` never panic.
 
 ## What's only tested
 - How close the estimates are, and how often their margins and bounds hold. These tests use fixed seeds.
@@ -136,5 +168,6 @@ The proofs don't cover running out of memory, and they say nothing of how close 
 - That the bytes are as FORMAT.md says, and as few as they ordinarily are, and that the populations in tests/saved/ load with the same answers.
 - Which of `over_limit` and `damaged` is given to forged bytes that are refused.
 - That a built program loads and adds 1,000 populations of 1 MiB in under 10 seconds.
+- That a built program makes 500,000 updates with a count in under 10 seconds, and that each takes at most twice as long as a single one.
 - That estimated counts and percentiles agree with a plain version that splits every block, and that a half which is past `highest` adds no error.
 - That neighboring ranges add up, that percentiles rise with the percent, and that a percentile lies between its bounds.
