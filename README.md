@@ -126,33 +126,50 @@ bench/main.stet inserts ten million log-normal file sizes and removes half of th
 | Every Int | 1 MiB | 1.7 µs | 180 µs | 250 µs | 39 | 142 |
 
 ## What's proved
-The rules about several calls are in proofs/laws.stet, and the rest are claims in percentiles.stet.
-- An update with a count that succeeds gives just the population that so many single updates would. One that fails changes nothing.
-- It fails with `OutOfRange` just when its value is out of range, and otherwise with `count_below_zero` just when the count is below 0. Any other fails just when a counter would end further from 0 than 2^55, and than it was. So a count of 0 always succeeds, and so does any up to 2^54 on a population that can be saved.
+The rules about several calls are in proofs/laws.stet, and the rest are claims in percentiles.stet. An *exact block* is one of the blocks of `exact_block_size()` values.
+
+**Updates**
 - Inserting a value and removing it, in either order, leaves every counter as it was.
-- Swapping two updates makes no difference, so no order of them does.
-- A single update fails just when its value is out of range, and then changes nothing.
-- Every population's counters, at 8 bytes each, fit in `memory_bytes`, and a scale is exact if it would fit in an equal share of that. With `lowest` at most `highest`, 5,200 bytes are always accepted.
+- The order of single updates makes no difference.
+- A single update fails just when its value is out of range.
+- An update with a count that succeeds gives the same population as that many single updates.
+- An update with a count fails for just the three reasons under "Many of one value", in that order. So with a value in range, a count of 0 always succeeds, and so does any up to 2^54 on a population that can be saved.
+- An update that fails changes nothing.
+
+**Memory**
+- The counters, at 8 bytes each, fit in `memory_bytes`, and a scale is exact if it would fit in an equal share of that.
+- With `lowest` at most `highest`, a budget of 5,200 bytes or more is always accepted.
+
+**Answers**
 - After any updates to a new population, its size is right, and so is any rank, range count or percentile that says it's exact.
 - A range that's made of whole exact blocks says that it's exact.
-- `percentile` fails with `negative_count` just when an exact block's count is negative, or a hashed row, taken without its signs, adds up to more than the size.
-- It fails with `empty` just when the population is equal to a new one with the same settings.
+- A percentile and its bounds are in range, and in the exact block that holds the true value. That can say very little: at the default settings, a block is 2^53 values wide.
 - After any updates to a new population that leave some values and no negative count, there's a percentile, whatever the settings and the seed. The same goes for the difference of two populations that were built by updates, if the first has everything that's in the second, and more.
-- Any percentile and its bounds are in range, and in the exact block that holds the true value.
-- A snapshot can be subtracted after any list of updates, and that gives just what a new population with the same settings would hold after them.
-- `minus` fails just when the settings differ, or a counter would be more than 2^54 from 0.
-- Adding a population that was built by updates gives just what making those updates would, unless they'd leave a counter more than 2^54 from 0. So it doesn't matter how updates are split, or in what order the parts are added.
-- `plus` fails just when the settings differ, or a counter would be more than 2^54 from 0. `save` fails just when one is, and gives at most 42 bytes more than `bytes_used()`.
-- Whatever is saved loads as an equal population if `bytes_used()` is within the limit, and otherwise fails with `over_limit`. Nothing loads but the very bytes that saving the result gives.
+- `percentile` fails with `negative_count` just when an exact block's count is negative, or a hashed row, taken without its signs, adds up to more than the size. Other negative counts go unnoticed.
+- `percentile` fails with `empty` just when the population is equal to a new one with the same settings.
+
+**Subtracting and adding**
+- A snapshot can be subtracted after any updates, and that gives what a new population with the same settings would hold after them.
+- Adding a population that was built by updates gives what making those updates would, unless the sum is too large. So it doesn't matter how updates are split, or in what order the parts are added.
+- `minus` and `plus` fail just when the settings differ, or a counter would be more than 2^54 from 0.
+
+**Saving and loading**
+- `save` fails just when a counter is more than 2^54 from 0, and gives at most 42 bytes more than `bytes_used()`.
+- Whatever is saved loads as an equal population if `bytes_used()` is within the limit, and otherwise fails with `over_limit`.
+- If bytes load, saving the result gives the same bytes again. That doesn't show that they weren't forged.
 - Saved bytes with any one byte changed fail with `damaged`, as do any with a wrong signature or checksum. `load` fails with `unknown_version` just when those are right and the version isn't 1.
-- Whatever the bytes, `load` only starts on the counters if those that the settings call for fit in the limit.
-- Every call ends. None panics, whatever the counts and their signs, apart from the one case below.
+- Whatever the bytes, `load` checks that the counters fit in your limit before it allocates any.
 
-Apart from the first two, the rules about updates are proved of single ones, in lists of up to 2^48. The first rule carries them over to counts that add up to no more than that.
+**Panics and hangs**
+- Every call ends, and none panics but `insert` and `remove`.
+- Those two have just one panic, which is meant for a full counter (see the next section). That it never comes sooner is only tested.
 
-The proofs don't cover running out of memory, and they say nothing of how close an estimate is within an exact block.
+**What the proofs leave out**
+- How close an estimate is within an exact block, and how often margins and bounds hold.
+- Running out of memory.
+- More than 2^48 updates, in the rules about "any updates" or a population "built by updates". A count of n is n updates, so if you count files by the byte, that's 281 TB inserted or removed in all.
 
-"None panics" doesn't mean that these calls pass under a `must not panic` of your own. Stet refuses `insert`, `remove`, `insert_many`, `remove_many`, `minus`, `plus` and `load` there, and may refuse `rank`, `count_between` and `percentile` too. Use `must only panic explicitly`, under which they all pass.
+These proofs don't make the calls pass under a `must not panic` of your own. Stet refuses `insert`, `remove`, `insert_many`, `remove_many`, `minus`, `plus` and `load` there, and may refuse `rank`, `count_between` and `percentile` too. Use `must only panic explicitly`, under which they all pass.
 
 ## What's checked at run time
 `insert` and `remove` panic if a counter would be more than 3 × 2^54 from 0. Each moves a counter by at most 1, and no other call takes one past 2^55. So that takes over 2^54 of them, which is more than fifty years at ten million a second. `insert_many` and `remove_many` never panic.
@@ -163,6 +180,7 @@ The proofs don't cover running out of memory, and they say nothing of how close 
   - tests/settings.tests does so for each kind of range under six settings, including the defaults.
   - tests/calibration.tests checks on 100,000 ranks that 0.85% to 1.12% miss their margin, and that percentiles miss their bounds no more than about 1% of the time.
   - tests/each_question.tests judges 16 values one at a time, over 1,000 seeds, for bias and for misses.
+- That `insert` and `remove` don't panic before a counter is full.
 - That a new population, a copy or a difference allocates no more than its budget and the bookkeeping, and that updates and questions allocate nothing.
 - That a sum or a loaded population allocates no more than a new one, and a load that's over its limit nothing at all.
 - That the bytes are as FORMAT.md says, and as few as they ordinarily are, and that the populations in tests/saved/ load with the same answers.
