@@ -1,10 +1,5 @@
 # Notes
 
-## Open question
-Is it right to refuse a count that would take a counter more than 2^55 from 0? The ticket gives no
-limit. But that's where single updates used to panic, and a count gets there in one call, which
-rule 11 forbids. So on those inputs rule 11 outranks rule 13, and the call fails with `too_large`.
-
 ## Rules that must always hold
 1. Inserting a value and then removing it leaves no trace.
 2. The order of my updates never matters.
@@ -28,6 +23,7 @@ rule 11 forbids. So on those inputs rule 11 outranks rule 13, and the call fails
 13. Reporting a value with a count gives the same population as reporting it that many times, unless
     it's refused as too large.
 14. An update that fails leaves the population as it was.
+15. A single update panics only if it would take a counter more than 3 × 2^54 from 0.
 
 Sums and loaded populations keep all of these, and take no more memory than a new one. Forged bytes
 have no true values behind them, so their answers may mean nothing.
@@ -39,6 +35,7 @@ have no true values behind them, so their answers may mean nothing.
   scale, taken without its signs, adds up to more than the size. Any other goes unnoticed.
 - Margins stay wide at small budgets, since honest ones matter more than narrow ones. A block's own
   count is taken for noise, which is also what covers two values that collide.
+- The default seed is 0, so anyone whose values are chosen by strangers has to set their own.
 - A range that's backward, or wholly outside the population's, has exactly 0 values. One that's partly
   outside is cut to fit.
 - A percent has up to six decimal places, and a percentile is never interpolated between two values.
@@ -49,8 +46,8 @@ have no true values behind them, so their answers may mean nothing.
 - An update with a count checks its value first, then that the count isn't below 0, and then its
   size. It fails with `too_large` just when a counter would end further from 0 than 2^55, and than
   it was. So near that limit, one order of updates can fail where another doesn't.
-- Single updates can carry on from there too, and panic only if a counter would be more than
-  3 × 2^54 from 0. So whatever other calls came first, a panic takes over 2^54 of them.
+- Single updates can carry on from there too. So whatever other calls came first, rule 15's panic
+  takes over 2^54 of them.
 - An update with a count takes about as long whatever the count, and at most twice as long as a
   single one.
 - Only a sum's own counters decide whether it's too large, so one order of adding can fail where
