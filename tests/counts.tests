@@ -206,6 +206,17 @@ test "a count can reach 2^55 either way, and single updates can carry on from th
   expect population == Population.new(settings)
 }
 
+test "single updates carry on from a count of five billion" {
+  var population = Population.new(each(Settings {}, thousand))
+  population.insert_many(7, 5_000_000_000)
+  population.insert(7)
+  expect population.size() == 5_000_000_001
+
+  population.remove(7)
+  population.remove(7)
+  expect population.size() == 4_999_999_999
+}
+
 test "a count is too large if just the size would be, or just a hashed counter" {
   var spread = Population.new(thousand)
   for value in [0, 999] { spread.insert_many(value, 1 << 54) }
