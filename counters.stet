@@ -83,6 +83,9 @@ pub spec fn stays_in_reach(counter: Int, change: Int) -> Bool {
   (counter + change).abs() <= max(1 << 55, counter.abs())
 }
 
+// The number is written out, so that lowering `ceiling` can't move the claims with it.
+pub spec fn overflows(counter: Int, change: Int) -> Bool { (counter + change).abs() > 3 << 54 }
+
 // Whether no counter is further from 0 than the limit.
 pub spec fn all_fit(counters: [Int], limit: Int) -> Bool {
   every counter in counters { -limit <= counter <= limit }

@@ -7,7 +7,7 @@ part proofs/exact
 import cursor { Cursor }
 import ./counters {
   Change, Counter, all_fit, are_within, can_merge, changed, difference, has_room, has_too_large,
-  is_difference, is_merge, is_sum_of, largest, merge, stays_in_reach,
+  is_difference, is_merge, is_sum_of, largest, merge, overflows, stays_in_reach,
 }
 import ./encoding { counters_bytes, put_counters, read_counters }
 
@@ -67,6 +67,7 @@ pub fn ExactScales.add(edit self, block: Size, change: Change) {
   require block < @blocks()
   claim is_changed_at((old self).counts(), @counts(), block, change)
   claim @is_within(old self, change.abs())
+  claim not (old self).would_overflow(block, change)
 
   before = @levels[0][block]
   @negative_blocks += Int(before + change < 0) - Int(before < 0)
@@ -305,6 +306,13 @@ pub spec fn ExactScales.has_room_for(self, block: Int, change: Int) -> Bool {
   every scale, level in @levels {
     at = ancestor(block, scale)
     0 <= at < level.size and stays_in_reach(level[at], change)
+  }
+}
+
+pub spec fn ExactScales.would_overflow(self, block: Int, change: Int) -> Bool {
+  any scale, level in @levels {
+    at = ancestor(block, scale)
+    0 <= at < level.size and overflows(level[at], change)
   }
 }
 

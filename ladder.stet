@@ -79,6 +79,7 @@ pub spec fn Ladder.is_like(self, other: Ladder) -> Bool {
 pub fn Ladder.add(edit self, offset: u64, change: Change) {
   require offset <= @span
   claim @is_updated(old self, offset, change) and @is_within(old self, change.abs())
+  claim not (old self).would_overflow(offset, change)
 
   @exact.add(@block_of(offset), change)
   for scale, edit sketch in @sketches { sketch.add(offset >> scale, change) }
@@ -424,6 +425,12 @@ pub spec fn Ladder.is_updated(self, before: Ladder, offset: u64, change: Int) ->
 pub spec fn Ladder.has_room_for(self, offset: u64, change: Int) -> Bool {
   @exact.has_room_for(offset >> @sketches.size, change)
     and every scale, sketch in @sketches { sketch.has_room_for(offset >> scale, change) }
+}
+
+// Whether this change would take some counter more than 3 × 2^54 from 0.
+pub spec fn Ladder.would_overflow(self, offset: u64, change: Int) -> Bool {
+  @exact.would_overflow(offset >> @sketches.size, change)
+    or any scale, sketch in @sketches { sketch.would_overflow(offset >> scale, change) }
 }
 
 pub spec fn Ladder.is_net_of(self, later: Ladder, earlier: Ladder) -> Bool {

@@ -223,7 +223,10 @@ pub fn Population.exact_block_size(self) -> u64 {
 
 // Reports that a value has entered. If this fails, nothing has changed.
 pub fn Population.insert(edit self, value: Int) fails OutOfRange {
+  // It panics just when a counter would be more than 3 × 2^54 from 0.
   claim never panics except [counter_is_full]
+  claim before counter_is_full() { (old self).would_overflow(value, 1) }
+  claim if succeeds { not (old self).would_overflow(value, 1) }
 
   @update(value, 1)
 }
@@ -232,6 +235,8 @@ pub fn Population.insert(edit self, value: Int) fails OutOfRange {
 // be removed, and then counts as -1 until it's inserted.
 pub fn Population.remove(edit self, value: Int) fails OutOfRange {
   claim never panics except [counter_is_full]
+  claim before counter_is_full() { (old self).would_overflow(value, -1) }
+  claim if succeeds { not (old self).would_overflow(value, -1) }
 
   @update(value, -1)
 }
@@ -515,6 +520,11 @@ spec fn Population.is_updated(self, before: Population, value: Int, change: Int)
 spec fn Population.has_room_for(self, value: Int, change: Int) -> Bool {
   @settings.lowest <= value <= @settings.highest
     and @ladder.has_room_for(@settings.offset_of(value), change)
+}
+
+spec fn Population.would_overflow(self, value: Int, change: Int) -> Bool {
+  @settings.lowest <= value <= @settings.highest
+    and @ladder.would_overflow(@settings.offset_of(value), change)
 }
 
 spec fn Population.is_in_block(self, value: Int, block: Int) -> Bool {

@@ -13,7 +13,7 @@ part proofs/sketch
 import cursor { Cursor }
 import ./counters {
   Change, Counter, all_fit, are_within, can_merge, ceiling, counter_is_full, difference, has_room,
-  has_too_large, is_difference, is_merge, largest, merge, stays_in_reach,
+  has_too_large, is_difference, is_merge, largest, merge, overflows, stays_in_reach,
 }
 import ./encoding { counters_bytes, put_counters, read_counters }
 import ./layout { rows }
@@ -281,6 +281,12 @@ pub spec fn Sketch.is_updated(self, before: Sketch, block: u64, change: Int) -> 
 pub spec fn Sketch.has_room_for(self, block: u64, change: Int) -> Bool {
   every at, counter in @counters {
     stays_in_reach(counter, change * weight(@key, @columns, block, at))
+  }
+}
+
+pub spec fn Sketch.would_overflow(self, block: u64, change: Int) -> Bool {
+  any at, counter in @counters {
+    overflows(counter, change * weight(@key, @columns, block, at))
   }
 }
 
