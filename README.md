@@ -162,7 +162,7 @@ The rules about several calls are in proofs/laws.stet, and the rest are claims i
 
 **Panics and hangs**
 - Every call ends, and none panics but `insert` and `remove`.
-- Those two have just one panic, which is meant for a full counter (see the next section). That it never comes sooner is only tested.
+- Those two panic just when they would take some counter, exact or hashed, more than 3 × 2^54 from 0. That's claimed of the two calls themselves, for every population, so `stet prove` refuses an edit that panics at any other number.
 
 **What the proofs leave out**
 - How close an estimate is within an exact block, and how often margins and bounds hold.
@@ -180,7 +180,6 @@ These proofs don't make the calls pass under a `must not panic` of your own. Ste
   - tests/settings.tests does so for each kind of range under six settings, including the defaults.
   - tests/calibration.tests checks on 100,000 ranks that 0.85% to 1.12% miss their margin, and that percentiles miss their bounds no more than about 1% of the time.
   - tests/each_question.tests judges 16 values one at a time, over 1,000 seeds, for bias and for misses.
-- That `insert` and `remove` don't panic before a counter is full.
 - That a new population, a copy or a difference allocates no more than its budget and the bookkeeping, and that updates and questions allocate nothing.
 - That a sum or a loaded population allocates no more than a new one, and a load that's over its limit nothing at all.
 - That the bytes are as FORMAT.md says, and as few as they ordinarily are, and that the populations in tests/saved/ load with the same answers.
