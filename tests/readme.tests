@@ -3,9 +3,14 @@ import percentiles { Population, Settings }
 
 const readme: Str = embed "../README.md"
 
-test "one wrong count can hide, though it's nearly half of all that was inserted" {
+fn five_hundred_of_each(values: Int) -> Population {
   var population = Population.new()
-  for value in 0..1000 { population.insert_many(value, 500) }
+  for value in 0..values { population.insert_many(value, 500) }
+  population
+}
+
+test "one wrong count can hide, though it's nearly half of all that was inserted" {
+  var population = five_hundred_of_each(1000)
   population.remove_many(500, 240_000)
   median = "{population.percentile(50)}"
   suspect = "{population.count_between(500, 500)}"
@@ -17,4 +22,35 @@ test "one wrong count can hide, though it's nearly half of all that was inserted
   expect population.percentile(50) fails :negative_count
   population.insert_many(500, 250_000)
   expect "{population.percentile(50)}" == "about 499 (499 to 499)"
+}
+
+test "losses that are spread among the gains can hide, though they're most of what was inserted" {
+  var population = Population.new()
+  for pair in 0..100_000 {
+    population.insert_many(2 * pair, 100)
+    population.remove_many(2 * pair + 1, 80)
+  }
+
+  median = "{population.percentile(50)}"
+  suspect = "{population.count_between(501, 501)}"
+  expect median == "about 99998 (99792 to 100206)" and suspect == "-980 ± 1530"
+  expect readme.contains(median) and readme.contains(suspect)
+}
+
+type Value = Int where 0 <= it < 1024
+
+// Each is more than a value has, and at most half of all that's inserted.
+type Loss = Int where 500 < it <= 256_000
+
+test "a wrong count of up to half hides at any value, and counting that value shows it" (
+  value: Value,
+  drawn: Loss,
+) {
+  var population = five_hundred_of_each(1024)
+  loss = each(drawn, 256_000)
+  population.remove_many(value, loss)
+  expect not population.percentile(50).is_exact
+
+  suspect = population.count_between(value, value)
+  expect suspect.count == 500 - loss and suspect.count + suspect.margin < 0
 }
