@@ -110,8 +110,15 @@ At the default settings, a new population saves in 90 bytes, and one of 100,000 
 - **Errors are in ranks, not values.** Where values are sparse, as at the 0th and 100th percentiles, a percentile's bounds can be far apart.
 - **With a small budget, set `lowest` and `highest`.** If the values fill only a sliver of the range, the estimates stay close, but margins and bounds can take in most of the population. With every Int allowed, that's common at 64 KiB and rare from 256 KiB.
 - **Percentiles need every value's count to be 0 or more.** Counts work either way, and give net changes. `percentile` fails with `negative_count` if an exact scale shows a negative count, or if the counters in some row of a hashed scale, taken without their signs, add up to more than the population's size. Neither can happen to a sound population, and the refusal ends as soon as the missing values are inserted.
-- **An answer is no proof that no count is negative.** One that neither check shows goes unnoticed, and the answer then means nothing, however narrow its bounds. Values cancel each other in a row, so a few losses can hide among many gains: insert 0 to 999 and remove 500 twice, and there's still a median. So trust a difference's percentiles only if the first population has everything that's in the second.
+- **An answer is no proof that no count is negative.** One that neither check shows goes unnoticed, and the answer then means nothing, however narrow its bounds. So trust a difference's percentiles only if the first population has everything that's in the second. "How large a loss can hide" has examples.
 - **If strangers choose your values,** set `seed` to a random number and keep it from them.
+
+### How large a loss can hide
+**One wrong count is enough, and it can be half of all that you inserted.** At the defaults, insert each of 0 to 999 with a count of 500, and by mistake remove 500 with a count of 240,000. The median was 499, and is now "about 739 (739 to 739)", with no failure.
+
+**Half isn't a limit.** Values cancel each other in a row, so losses that are spread among the gains can be most of what you inserted. Insert each even number below 200,000 with a count of 100, and remove each odd one with a count of 80. The median is "about 99998 (99792 to 100206)".
+
+**If you suspect a value, count it.** `count_between(value, value)` estimates its net count, and one that's below 0 by more than its margin shows the mistake. In the first example, 500 has "-239500 ± 0". A loss that's smaller than the margin may not show: in the second, 501 has "-980 ± 1530", and the truth is -80.
 
 ## How it works
 Scale k cuts the range into blocks of 2^k values, and each update is counted at every scale. From the coarsest down, a scale gets one counter for each block if that fits in its share of the memory, and passes on what it doesn't need. The finer scales are signed sketches of five rows, which hold the difference between the two halves of each larger block. A question starts from an exact block and halves it, a scale at a time. Its margin is the worst result of repeating those steps 99 times on the sketches' noise alone. A sketch with fewer than eight counters in a row can hide its own noise, so there the margins are more cautious. Each sketch keeps running totals of its rows, so a percentile can check them without reading every counter.
@@ -180,6 +187,7 @@ These proofs don't make the calls pass under a `must not panic` of your own. Ste
   - tests/settings.tests does so for each kind of range under six settings, including the defaults.
   - tests/calibration.tests checks on 100,000 ranks that 0.85% to 1.12% miss their margin, and that percentiles miss their bounds no more than about 1% of the time.
   - tests/each_question.tests judges 16 values one at a time, over 1,000 seeds, for bias and for misses.
+- The answers that are quoted under "Reading an answer", which tests/readme.tests compares with this page.
 - That a new population, a copy or a difference allocates no more than its budget and the bookkeeping, and that updates and questions allocate nothing.
 - That a sum or a loaded population allocates no more than a new one, and a load that's over its limit nothing at all.
 - That the bytes are as FORMAT.md says, and as few as they ordinarily are, and that the populations in tests/saved/ load with the same answers.

@@ -430,7 +430,8 @@ pub fn Population.count_between(self, low: Int, high: Int) -> Estimate {
 //
 // Careful: this only has a meaning if no value's count is negative. It fails if an exact scale
 // shows one, or if a row of a hashed scale, taken without its signs, adds up to more than the size.
-// Some negative counts show in neither way, so an answer is no proof that there's none.
+// Some negative counts show in neither way, even huge ones, so an answer is no proof that there's
+// none.
 pub fn Population.percentile(self, percent: Percent) -> Percentile fails NoPercentile {
   claim never panics
   spec counts = @ladder.exact.counts()

@@ -144,7 +144,6 @@ test "with any settings, there's a percentile once every missing value has been 
   expect population.percentile(percent) == answer
 }
 
-// README.md gives this as its example of the limit.
 test "a negative count that neither check shows goes unnoticed" {
   change = turnover(Settings {}, [500, 500], List.filled_by(1000, i => i))
   expect not change.percentile(50).is_exact
