@@ -54,3 +54,17 @@ test "a wrong count of up to half hides at any value, and counting that value sh
   suspect = population.count_between(value, value)
   expect suspect.count == 500 - loss and suspect.count + suspect.margin < 0
 }
+
+fn squares(settings: Settings, sign: Int = 1) -> Population {
+  var population = Population.new(settings)
+  for i in 0..100_000 { population.insert(sign * i * i) }
+  population
+}
+
+test "a top percentile's upper bound is useless at the defaults, and close with a range" {
+  wide = "{squares(Settings {}).percentile(99.99)}"
+  close = "{squares(Settings { lowest: 0, highest: 1 << 40 }).percentile(99.99)}"
+  expect wide == "about 9997451264 (9991781323 to 9007199254740991)"
+  expect close == "about 9997885439 (9992941656 to 10200547327)"
+  expect readme.contains(wide) and readme.contains(close)
+}
