@@ -1,5 +1,5 @@
 // README.md's warnings quote answers. These check that it has the warnings, and that they're true.
-import percentiles { Population, Settings }
+import percentiles { Percent, Population, Settings }
 
 const readme: Str = embed "../README.md"
 
@@ -67,4 +67,22 @@ test "a top percentile's upper bound is useless at the defaults, and close with 
   expect wide == "about 9997451264 (9991781323 to 9007199254740991)"
   expect close == "about 9997885439 (9992941656 to 10200547327)"
   expect readme.contains(wide) and readme.contains(close)
+}
+
+// Values below 0 have the same trouble at the bottom, since an exact block ends at -1.
+test "at either end and with any budget, it takes a range to keep the bounds close" {
+  memory_bytes = each(64 << 10, 1 << 20, 64 << 20)
+  (sign, percent): (Int, Percent) = each((1, 100), (-1, 0))
+  wide = squares(Settings { memory_bytes }, sign).percentile(percent)
+  expect wide.high - wide.low > 1 << 46
+
+  ranged = squares(Settings { lowest: -(1 << 40), highest: 1 << 40, memory_bytes }, sign)
+  close = ranged.percentile(percent)
+  expect close.high - close.low < Int(ranged.exact_block_size()) <= 1 << 34
+}
+
+test "of 100,000 squares, just the top 30 ranks have a useless bound" {
+  population = squares(Settings {})
+  expect population.percentile(99.97).high < 10_000_000_000
+  expect population.percentile(99.971).high > 1 << 50
 }
