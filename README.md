@@ -108,10 +108,16 @@ At the default settings, a new population saves in 90 bytes, and one of 100,000 
 - **The truth is within `margin`, or from `low` to `high`, about 99 times in 100.** That's the chance for one question, over the choice of `seed`, and it's 98.5 in the worst case that's known. Nearby questions share counters, so they tend to miss together.
 - **Only `is_exact` means certain.** Any other count can be slightly negative, or lower than that of a smaller range.
 - **Errors are in ranks, not values.** Where values are sparse, as at the 0th and 100th percentiles, a percentile's bounds can be far apart.
-- **With a small budget, set `lowest` and `highest`.** If the values fill only a sliver of the range, the estimates stay close, but margins and bounds can take in most of the population. With every Int allowed, that's common at 64 KiB and rare from 256 KiB.
+- **If you ask for percentiles near either end, set `lowest` and `highest`, whatever your budget.** Otherwise the outer bound can be useless. See "Percentiles near either end".
+- **With a small budget, set them for any question.** If the values fill only a sliver of the range, the estimates stay close, but margins and bounds can take in most of the population. With every Int allowed, that's common at 64 KiB and rare from 256 KiB.
 - **Percentiles need every value's count to be 0 or more.** Counts work either way, and give net changes. `percentile` fails with `negative_count` if an exact scale shows a negative count, or if the counters in some row of a hashed scale, taken without their signs, add up to more than the population's size. Neither can happen to a sound population, and the refusal ends as soon as the missing values are inserted.
 - **An answer is no proof that no count is negative.** One that neither check shows goes unnoticed, and the answer then means nothing, however narrow its bounds. So trust a difference's percentiles only if the first population has everything that's in the second. "How large a loss can hide" has examples.
 - **If strangers choose your values,** set `seed` to a random number and keep it from them.
+
+### Percentiles near either end
+When the values beyond a percentile are too few to tell from the noise, its outer bound runs on toward the edge of its exact block. At the defaults a block is 2^53 values wide, and the noise is about 3 ranks in 1,000 squares, 30 in 100,000 and 100 in a million. So insert i × i for i from 0 to 99,999, which are all below ten billion, and the 99.99th percentile is "about 9997451264 (9991781323 to 9007199254740991)". The lower bound of a bottom percentile does the same, as it does if you negate those values.
+
+More memory is no cure, since it leaves the blocks huge. A range is: with `lowest` 0 and `highest` 2^40, the answer is "about 9997885439 (9992941656 to 10200547327)". Set both, and as close together as your values allow, since a block's width goes by the distance between them.
 
 ### How large a loss can hide
 **One wrong count is enough, and it can be half of all that you inserted.** At the defaults, insert each of 0 to 999 with a count of 500, and by mistake remove 500 with a count of 240,000. The median was 499, and is now "about 739 (739 to 739)", with no failure.

@@ -20,7 +20,8 @@ import ./layout
 
 pub data Settings {
   // The least and greatest values that may be reported. A narrower range has fewer scales, which
-  // makes it faster and more accurate.
+  // makes it faster and more accurate. Set both if you ask for percentiles near either end, or
+  // their outer bounds can be useless.
   lowest: Int = Int.min_value(),
   highest: Int = Int.max_value(),
   // The most that the counters may take. They're all allocated at the start.
