@@ -35,3 +35,11 @@ test "a layout keeps to its budget, and hashes no scale that fits an equal share
 
   expect used <= counters
 }
+
+// README.md advises this budget, since margins are weakest with 8 columns, and have recovered
+// by 32.
+test "160 counters for each bit of the span give at least 32 columns" (span: u64, extra: u16) {
+  narrowed = max(span >> each(0..64), 1)
+  layout = plan(narrowed, 160 * narrowed.bit_width() + Int(extra)) else panic("it's enough")
+  expect layout.hashed_scales == 0 or layout.columns >= 32
+}

@@ -74,3 +74,59 @@ test "two values miss no more often than is stated" {
   misses = question.misses(settings)
   expect misses == 181 and misses <= stated_misses()
 }
+
+// The worst that a search has found, and README.md's input. Its small counts break ties between an
+// error and its margin.
+const nine_values = Question {
+  counts: [
+    (170, 16_500),
+    (171, 9700),
+    (172, 600),
+    (174, 500),
+    (175, 600),
+    (176, 200),
+    (187, 80),
+    (191, 200),
+    (853, 13_600),
+  ],
+  low: 171,
+  high: 852,
+}
+
+test "the worst known population misses no more often than is stated" {
+  set_time_limit(120s)
+  expect nine_values.misses(up_to(32_767, 4096)) <= stated_misses()
+}
+
+// The kind that misses most: a range from one value to another, whose bits alternate. A collision
+// at any scale then misreads both ends, while the two counts cancel in the sketch and hide it.
+fn of_the_worst_kind(bits: Int, lighter: Int, neighbor: Int) -> Question {
+  low = (1 << bits) / 3
+  Question { counts: [(low - 1, neighbor), (low, 1000), (2 * low, lighter)], low, high: 2 * low }
+}
+
+test "a few values with unequal counts miss no more often than is stated, at any budget" {
+  set_time_limit(240s)
+  (bits, settings) = each(
+    (6, up_to(999, 2200)),
+    (10, up_to(32_767, 3600)),
+    (10, up_to(32_767, 4096)),
+    (10, up_to(32_767, 4600)),
+    (16, up_to(9_999_999, 8 << 10)),
+    (32, up_to(1 << 40, 18 << 10)),
+    (54, Settings { memory_bytes: 40 << 10 }),
+  )
+  (lighter, neighbor) = each((400, 0), (600, 0), (400, 250), (550, 250))
+  expect of_the_worst_kind(bits, lighter, neighbor).misses(settings) <= stated_misses()
+}
+
+test "with 1,280 bytes for each bit of the range, they miss at most 1 time in 100" {
+  set_time_limit(240s)
+  (bits, settings) = each(
+    (8, up_to(32_767, 15 * 1280)),
+    (32, up_to(1 << 40, 41 * 1280)),
+    (54, Settings { memory_bytes: 64 * 1280 }),
+  )
+  question = each(four_values, nine_values, of_the_worst_kind(bits, 400, 250))
+  expect question.misses(settings) <= seeds / 100
+}
