@@ -7,8 +7,10 @@
 4. A range that's answered entirely from exact scales says that it's exact, and an answer that says
    so is never wrong.
 5. An estimate is honest: the truth is within its margin about 99 times in 100. The worst case
-   that's known is 98.5, which is good enough: a population of two values, a range from one to the
-   other, and about 40 KiB for every Int.
+   that's known is 97.6, which is measured over a million seeds, and isn't a floor. It's the count
+   from 171 to 852, with `lowest` 0, `highest` 32,767 and 4,096 bytes, of these values and counts:
+   170 × 16,500, 171 × 9,700, 172 × 600, 174 × 500, 175 × 600, 176 × 200, 187 × 80, 191 × 200 and
+   853 × 13,600. README.md's worst figure has to be true of every population that's known.
 6. Subtracting an earlier snapshot leaves just the updates that came after it.
 7. If I have some values and none has a negative count, I always get a percentile, whatever the
    settings and the seed.

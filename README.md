@@ -105,7 +105,7 @@ fn main() {
 At the default settings, a new population saves in 90 bytes, and one of 100,000 squares in 61 KB. bench/adding.stet loads and adds that one in about a millisecond. FORMAT.md describes the bytes, which later releases will go on loading, with the same answers.
 
 ## Reading an answer
-- **The truth is within `margin`, or from `low` to `high`, about 99 times in 100.** That's the chance for one question, over the choice of `seed`, and it's 98.5 in the worst case that's known. Nearby questions share counters, so they tend to miss together.
+- **The truth is within `margin`, or from `low` to `high`, about 99 times in 100.** That's the chance for one question, over the choice of `seed`, and it's 97.6 in the worst case that's known. That's measured, and isn't a floor. "Budgets where margins miss more often" has the input, and says how to avoid it. Nearby questions share counters, so they tend to miss together.
 - **Only `is_exact` means certain.** Any other count can be slightly negative, or lower than that of a smaller range.
 - **Errors are in ranks, not values.** Where values are sparse, as at the 0th and 100th percentiles, a percentile's bounds can be far apart.
 - **If you ask for percentiles near either end, set `lowest` and `highest`, whatever your budget.** Otherwise the outer bound can be useless. See "Percentiles near either end".
@@ -113,6 +113,30 @@ At the default settings, a new population saves in 90 bytes, and one of 100,000 
 - **Percentiles need every value's count to be 0 or more.** Counts work either way, and give net changes. `percentile` fails with `negative_count` if an exact scale shows a negative count, or if the counters in some row of a hashed scale, taken without their signs, add up to more than the population's size. Neither can happen to a sound population, and the refusal ends as soon as the missing values are inserted.
 - **An answer is no proof that no count is negative.** One that neither check shows goes unnoticed, and the answer then means nothing, however narrow its bounds. So trust a difference's percentiles only if the first population has everything that's in the second. "How large a loss can hide" has examples.
 - **If strangers choose your values,** set `seed` to a random number and keep it from them.
+
+### Budgets where margins miss more often
+Margins are weakest when a few values with unequal counts make up the population, a range ends at or beside two of them, and a sketch has just 8 counters in a row, or not many more.
+
+The worst that a search has found has `lowest` 0, `highest` 32,767, 4,096 bytes and these values:
+
+| Value | 170 | 171 | 172 | 174 | 175 | 176 | 187 | 191 | 853 |
+|-|-:|-:|-:|-:|-:|-:|-:|-:|-:|
+| Count | 16,500 | 9,700 | 600 | 500 | 600 | 200 | 80 | 200 | 13,600 |
+
+The count from 171 to 852 is within its margin for 97.6 in 100 of the first million seeds. Fewer values do nearly as badly: insert 680, 681, 682 and 1,365 with counts of 3, 228, 1,000 and 536, and it's 97.8 for the count from 682 to 1,365. Another population may be worse, and a figure from just 10,000 seeds can be out by 0.4 either way.
+
+**To avoid this, allow at least 1,280 bytes for each bit of `highest - lowest`.** That's 80 KiB for every Int, so the default of 1 MiB isn't affected. With that much, no population has been found whose margins hold less than about 99 times in 100.
+
+| Range | Bits | Budgets to avoid |
+|-|-:|-|
+| 0 to 999 | 10 | 2 to 12.5 KiB |
+| 0 to 9,999 | 14 | 3 to 17.5 KiB |
+| 0 to 32,767 | 15 | 3.5 to 19 KiB |
+| 0 to 9,999,999 | 24 | 6 to 30 KiB |
+| 0 to 2^40 | 41 | 11 to 52 KiB |
+| Every Int | 64 | 18 to 80 KiB |
+
+The worst budgets are near the bottom of each band, and misses grow rarer toward its top. With every Int, it's about 97.9 at 21 KiB and 98.3 at 40 KiB. Below a band, margins hold because they're cautious, but they're very wide.
 
 ### Percentiles near either end
 When the values beyond a percentile are too few to tell from the noise, its outer bound runs on toward the edge of its exact block. At the defaults a block is 2^53 values wide, and the noise is about 3 ranks in 1,000 squares, 30 in 100,000 and 100 in a million. So insert i × i for i from 0 to 99,999, which are all below ten billion, and the 99.99th percentile is "about 9997451264 (9991781323 to 9007199254740991)". The lower bound of a bottom percentile does the same, as it does if you negate those values.
@@ -193,7 +217,8 @@ These proofs don't make the calls pass under a `must not panic` of your own. Ste
   - tests/settings.tests does so for each kind of range under six settings, including the defaults.
   - tests/calibration.tests checks on 100,000 ranks that 0.85% to 1.12% miss their margin, and that percentiles miss their bounds no more than about 1% of the time.
   - tests/each_question.tests judges 16 values one at a time, over 1,000 seeds, for bias and for misses.
-- The answers that are quoted under "Reading an answer", which tests/readme.tests compares with this page.
+  - tests/worst_margins.tests reads the worst figure from this page, and fails if any of its populations of a few values with unequal counts misses more often, over 10,000 seeds. It also tries the advised budget. The figures for a million seeds were measured once, by hand.
+- The answers that are quoted for percentiles near either end and for hidden losses, which tests/readme.tests compares with this page.
 - That a new population, a copy or a difference allocates no more than its budget and the bookkeeping, and that updates and questions allocate nothing.
 - That a sum or a loaded population allocates no more than a new one, and a load that's over its limit nothing at all.
 - That the bytes are as FORMAT.md says, and as few as they ordinarily are, and that the populations in tests/saved/ load with the same answers.

@@ -24,7 +24,8 @@ pub data Settings {
   // their outer bounds can be useless.
   lowest: Int = Int.min_value(),
   highest: Int = Int.max_value(),
-  // The most that the counters may take. They're all allocated at the start.
+  // The most that the counters may take. They're all allocated at the start. With under 1,280 bytes
+  // for each bit of `highest - lowest`, margins can miss more often.
   memory_bytes: Size = 1 << 20,
   // Chooses the hash functions. If strangers choose your values, use a random seed and keep it from
   // them, or they could pick values that spoil the estimates.
