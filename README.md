@@ -136,7 +136,7 @@ The count from 171 to 852 is within its margin for 97.6 in 100 of the first mill
 | 0 to 2^40 | 41 | 11 to 52 KiB |
 | Every Int | 64 | 18 to 80 KiB |
 
-The worst budgets are near the bottom of each band, and misses grow rarer toward its top. With every Int, it's about 97.9 at 21 KiB and 98.3 at 40 KiB. Below a band, margins hold because they're cautious, but they're very wide.
+The worst budgets are near the bottom of each band, and misses grow rarer toward its top. With every Int, the worst that's known is about 97.9 at 21 KiB and 98.3 at 40 KiB. Below a band, margins hold because they're cautious, but they're very wide.
 
 ### Percentiles near either end
 When the values beyond a percentile are too few to tell from the noise, its outer bound runs on toward the edge of its exact block. At the defaults a block is 2^53 values wide, and the noise is about 3 ranks in 1,000 squares, 30 in 100,000 and 100 in a million. So insert i × i for i from 0 to 99,999, which are all below ten billion, and the 99.99th percentile is "about 9997451264 (9991781323 to 9007199254740991)". The lower bound of a bottom percentile does the same, as it does if you negate those values.

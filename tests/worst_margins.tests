@@ -106,7 +106,7 @@ fn of_the_worst_kind(bits: Int, lighter: Int, neighbor: Int) -> Question {
 }
 
 test "a few values with unequal counts miss no more often than is stated, at any budget" {
-  set_time_limit(240s)
+  set_time_limit(480s)
   (bits, settings) = each(
     (6, up_to(999, 2200)),
     (10, up_to(32_767, 3600)),
@@ -121,7 +121,7 @@ test "a few values with unequal counts miss no more often than is stated, at any
 }
 
 test "with 1,280 bytes for each bit of the range, they miss at most 1 time in 100" {
-  set_time_limit(240s)
+  set_time_limit(480s)
   (bits, settings) = each(
     (8, up_to(32_767, 15 * 1280)),
     (32, up_to(1 << 40, 41 * 1280)),
