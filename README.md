@@ -29,7 +29,7 @@ demo/main.stet is a longer example.
 | Call | What it does |
 |-|-|
 | `Population.new(settings)` | Makes an empty population. By default it takes any Int, in 1 MiB. A budget of 5,200 bytes or more is always accepted, though a small one gives wide margins. |
-| `insert(value)`, `remove(value)` | Report a value. They fail if it's outside `lowest` to `highest`. |
+| `insert(value)`, `remove(value)` | Report a value. They fail if it's outside `lowest` to `highest`. A value that isn't there may be removed, and its count is then below 0 until it's inserted. |
 | `insert_many(value, count)`, `remove_many(value, count)` | Report a value that many times at once. |
 | `size()` | Insertions less removals, exactly. |
 | `rank(value)` | How many values are at or below this one, as an `Estimate { count, margin, is_exact }`. |
@@ -95,7 +95,7 @@ fn main() {
 ```
 - **The bytes give away the seed,** with the other settings. If you keep it from strangers, keep the bytes from them too.
 - **Loading catches accidents, but not forgery.** One changed byte is always caught, and other accidents slip by about one time in four billion. Anyone can make bytes that pass. Their answers may mean nothing, even those that say they're exact, but no call on them panics or hangs.
-- `plus` fails with `different_settings` if any setting differs. `plus` and `save` fail with `too_large` if a counter of the sum, or of what's being saved, is more than 2^54 from 0.
+- `plus` fails with `different_settings` if any setting differs. `plus` and `save` fail with `too_large` if a counter of the sum, or of what's being saved, is more than 2^54 from 0. Bytes with such a counter are `damaged`.
 - `load` fails with the first of these that applies:
   1. `damaged`, if the bytes were cut short, added to or changed, or are something else.
   2. `unknown_version`, if they're intact but of another version of the format.
@@ -112,7 +112,7 @@ At the default settings, a new population saves in 90 bytes, and one of 100,000 
 - **With a small budget, set them for any question.** If the values fill only a sliver of the range, the estimates stay close, but margins and bounds can take in most of the population. With every Int allowed, that's common at 64 KiB and rare from 256 KiB.
 - **Percentiles need every value's count to be 0 or more.** Counts work either way, and give net changes. `percentile` fails with `negative_count` if an exact scale shows a negative count, or if the counters in some row of a hashed scale, taken without their signs, add up to more than the population's size. Neither can happen to a sound population, and the refusal ends as soon as the missing values are inserted.
 - **An answer is no proof that no count is negative.** One that neither check shows goes unnoticed, and the answer then means nothing, however narrow its bounds. So trust a difference's percentiles only if the first population has everything that's in the second. "How large a loss can hide" has examples.
-- **If strangers choose your values,** set `seed` to a random number and keep it from them.
+- **If strangers choose your values,** set `seed` to a random number and keep it from them. The default seed is 0.
 
 ### Budgets where margins miss more often
 Margins are weakest when a few values with unequal counts make up the population, a range ends at or beside two of them, and a sketch has just 8 counters in a row, or not many more.
@@ -151,7 +151,7 @@ More memory is no cure, since it leaves the blocks huge. A range is: with `lowes
 **If you suspect a value, count it.** `count_between(value, value)` estimates its net count, and one that's below 0 by more than its margin shows the mistake. In the first example, 500 has "-239500 ± 0". A loss that's smaller than the margin may not show: in the second, 501 has "-980 ± 1530", and the truth is -80.
 
 ## How it works
-Scale k cuts the range into blocks of 2^k values, and each update is counted at every scale. From the coarsest down, a scale gets one counter for each block if that fits in its share of the memory, and passes on what it doesn't need. The finer scales are signed sketches of five rows, which hold the difference between the two halves of each larger block. A question starts from an exact block and halves it, a scale at a time. Its margin is the worst result of repeating those steps 99 times on the sketches' noise alone. A sketch with fewer than eight counters in a row can hide its own noise, so there the margins are more cautious. Each sketch keeps running totals of its rows, so a percentile can check them without reading every counter.
+Scale k cuts the range into blocks of 2^k values, and each update is counted at every scale. From the coarsest down, a scale gets one counter for each block if that fits in its share of the memory, and passes on what it doesn't need. The finer scales are signed sketches of five rows, which hold the difference between the two halves of each larger block. A question starts from an exact block and halves it, a scale at a time. Its margin is the worst result of repeating those steps 99 times on the sketches' noise alone. A sketch with fewer than eight counters in a row can hide its own noise, so there the margins are more cautious. A block's own count is taken for noise, which also covers two values that collide. Each sketch keeps running totals of its rows, so a percentile can check them without reading every counter.
 
 bench/main.stet inserts ten million log-normal file sizes and removes half of them. On one core of a shared server:
 
