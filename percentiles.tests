@@ -1,27 +1,16 @@
 import random
-
-type Small = Int where -40 <= it <= 60
-
-const small = Settings { lowest: -40, highest: 60 }
-
-fn population_of(settings: Settings, values: [Int]) -> Population {
-  var population = Population.new(settings)
-  for value in values { population.insert(value) }
-  population
-}
-
-fn apply(edit population: Population, value: Int, is_insert: Bool) {
-  if is_insert { population.insert(value) } else { population.remove(value) }
+import ./tests/builders {
+  SmallBudget, SmallValue, apply, population_of, small, small_range, updated,
 }
 
 // The plain version of a range count.
-fn true_count(updates: [(Small, Bool)], low: Int, high: Int) -> Int {
+fn true_count(updates: [(SmallValue, Bool)], low: Int, high: Int) -> Int {
   inside = updates.filter(((value, _)) => low <= value <= high)
   inside.sum(((_, is_insert)) => if is_insert { 1 } else { -1 })
 }
 
 test "ranks and range counts include their ends" {
-  var population = population_of(small, [-40, 3, 3, 7, 20, 60])
+  var population = population_of(small_range, [-40, 3, 3, 7, 20, 60])
   population.remove(7)
   expect population.size() == 5
   expect [-41, -40, 2, 3, 59, 60, 61].map(v => population.rank(v).count) == [0, 1, 1, 3, 4, 5, 5]
@@ -31,18 +20,18 @@ test "ranks and range counts include their ends" {
 }
 
 test "a value outside the range is refused, and changes nothing" {
-  var population = population_of(small, [1])
+  var population = population_of(small_range, [1])
   value = each(Int.min_value(), -41, 61, Int.max_value())
   expect population.insert(value) fails OutOfRange { .. }
   expect population.remove(value) fails OutOfRange { .. }
-  expect population == population_of(small, [1])
+  expect population == population_of(small_range, [1])
 }
 
 test "settings that can't work are refused" {
   expect Population.new(Settings { lowest: 1, highest: 0 }) fails :lowest_above_highest
   expect Population.new(Settings { memory_bytes: 100 }) fails :too_little_memory
   for memory_bytes in 0..432 {
-    expect Population.new(Settings { ..small, memory_bytes }) fails :too_little_memory
+    expect Population.new(Settings { ..small_range, memory_bytes }) fails :too_little_memory
   }
 }
 
@@ -84,13 +73,11 @@ test "a range of one value needs one counter" {
 }
 
 test "with room for every scale, every count is exact" (
-  updates: [(Small, Bool)],
+  updates: [(SmallValue, Bool)],
   low: i8,
   high: i8,
 ) {
-  var population = Population.new(small)
-  for (value, is_insert) in updates { apply(edit population, value, is_insert) }
-  estimate = population.count_between(low, high)
+  estimate = updated(small_range, updates).count_between(low, high)
   expect estimate.is_exact and estimate.count == true_count(updates, low, high)
 }
 
@@ -115,11 +102,11 @@ fn true_percentile(sorted: [Int], percent: WholePercent) -> Int {
 fn percent_of(whole: WholePercent) -> Percent { Percent.units(whole * 1_000_000) }
 
 test "with room for every scale, every percentile is exact" (
-  stay: [Small],
-  leave: [Small],
+  stay: [SmallValue],
+  leave: [SmallValue],
   percent: WholePercent,
 ) {
-  var population = population_of(small, (leave + stay).map(v => Int(v)))
+  var population = population_of(small_range, (leave + stay).map(v => Int(v)))
   for value in leave { population.remove(value) }
   if stay.is_empty() {
     expect population.percentile(percent_of(percent)) fails :empty
@@ -132,45 +119,40 @@ test "with room for every scale, every percentile is exact" (
 }
 
 test "there's no percentile while a removal is waiting for its insertion" {
-  var population = population_of(small, [1, 2, 3])
+  var population = population_of(small_range, [1, 2, 3])
   population.remove(9)
   expect population.percentile(50) fails :negative_count
   population.insert(9)
   expect population.percentile(50).value == 2
 }
 
-// With the small range, these budgets go from four hashed scales to none. Less is refused.
-type Budget = Int where 432 <= it <= 1700
-
-fn updated(memory_bytes: Budget, seed: Int, updates: [(Small, Bool)]) -> Population {
-  var population = Population.new(Settings { ..small, memory_bytes, seed })
-  for (value, is_insert) in updates { apply(edit population, value, is_insert) }
-  population
-}
-
 test "inserting and then removing a value leaves no trace" (
-  budget: Budget,
+  budget: SmallBudget,
   seed: Int,
-  updates: [(Small, Bool)],
-  value: Small,
+  updates: [(SmallValue, Bool)],
+  value: SmallValue,
 ) {
-  before = updated(budget, seed, updates)
-  expect updated(budget, seed, [(value, true)] + updates) != before
-  expect updated(budget, seed, [(value, true)] + updates + [(value, false)]) == before
+  before = updated(small(budget, seed), updates)
+  expect updated(small(budget, seed), [(value, true)] + updates) != before
+  expect updated(small(budget, seed), [(value, true)] + updates + [(value, false)]) == before
 }
 
-test "the order of updates doesn't matter" (budget: Budget, seed: Int, updates: [(Small, Bool)]) {
+test "the order of updates doesn't matter" (
+  budget: SmallBudget,
+  seed: Int,
+  updates: [(SmallValue, Bool)],
+) {
   var shuffled = copy updates, rng = random.new(seed)
   rng.shuffle(edit shuffled)
-  expect updated(budget, seed, shuffled) == updated(budget, seed, updates)
+  expect updated(small(budget, seed), shuffled) == updated(small(budget, seed), updates)
 }
 
 test "a range is exact just when it's made of whole exact blocks" (
-  budget: Budget,
-  updates: [(Small, Bool)],
-  low: Small,
+  budget: SmallBudget,
+  updates: [(SmallValue, Bool)],
+  low: SmallValue,
 ) {
-  population = updated(budget, 0, updates)
+  population = updated(small(budget, 0), updates)
   step = Int(population.exact_block_size())
   for high in low..=60 {
     estimate = population.count_between(low, high)
@@ -182,22 +164,22 @@ test "a range is exact just when it's made of whole exact blocks" (
 }
 
 test "the counts of neighboring ranges add up" (
-  budget: Budget,
-  updates: [(Small, Bool)],
-  ends: [Small; 3],
+  budget: SmallBudget,
+  updates: [(SmallValue, Bool)],
+  ends: [SmallValue; 3],
 ) {
-  population = updated(budget, 0, updates)
+  population = updated(small(budget, 0), updates)
   [a, b, c] = ends.sorted() else panic("there are three")
   parts = population.count_between(a, b).count + population.count_between(b + 1, c).count
   expect parts == population.count_between(a, c).count
 }
 
 test "a higher percentile is never a lower value, or outside the range" (
-  budget: Budget,
-  value: Small,
-  others: [Small],
+  budget: SmallBudget,
+  value: SmallValue,
+  others: [SmallValue],
 ) {
-  population = updated(budget, 0, ([value] + others).map(v => (v, true)))
+  population = updated(small(budget, 0), ([value] + others).map(v => (v, true)))
   values = List.filled_by(101, percent => population.percentile(percent_of(percent)).value)
   expect values.is_sorted() and values[0] >= -40 and values[100] <= 60
 }
@@ -225,13 +207,13 @@ test "an estimate says how sure it is" {
 }
 
 test "a percentile and its bounds are in the same exact block as the true value" (
-  budget: Budget,
-  value: Small,
-  others: [Small],
+  budget: SmallBudget,
+  value: SmallValue,
+  others: [SmallValue],
   percent: WholePercent,
 ) {
   values = [value] + others
-  population = updated(budget, 0, values.map(v => (v, true)))
+  population = updated(small(budget, 0), values.map(v => (v, true)))
   step = Int(population.exact_block_size())
   found = population.percentile(percent_of(percent))
   block = (true_percentile(values.map(v => Int(v)).sorted(), percent) + 40) / step
@@ -240,31 +222,31 @@ test "a percentile and its bounds are in the same exact block as the true value"
 }
 
 test "subtracting a snapshot leaves just the later updates" (
-  budget: Budget,
+  budget: SmallBudget,
   seed: Int,
-  before: [(Small, Bool)],
-  after: [(Small, Bool)],
+  before: [(SmallValue, Bool)],
+  after: [(SmallValue, Bool)],
 ) {
-  var population = updated(budget, seed, before)
+  var population = updated(small(budget, seed), before)
   snapshot = population
   for (value, is_insert) in after { apply(edit population, value, is_insert) }
-  expect population.minus(snapshot) == updated(budget, seed, after)
+  expect population.minus(snapshot) == updated(small(budget, seed), after)
 }
 
 test "a difference counts what left as negative, and then has no percentiles" {
-  change = population_of(small, [5, 30, 31]).minus(population_of(small, [1, 5]))
+  change = population_of(small_range, [5, 30, 31]).minus(population_of(small_range, [1, 5]))
   expect change.size() == 1 and change.rank(10).count == -1
   expect change.percentile(50) fails :negative_count
 }
 
 test "populations with different settings can't be subtracted" {
   other = each(
-    Settings { ..small, lowest: -41 },
-    Settings { ..small, highest: 61 },
-    Settings { ..small, memory_bytes: 500 },
-    Settings { ..small, seed: 1 },
+    Settings { ..small_range, lowest: -41 },
+    Settings { ..small_range, highest: 61 },
+    Settings { ..small_range, memory_bytes: 500 },
+    Settings { ..small_range, seed: 1 },
   )
-  expect Population.new(small).minus(Population.new(other)) fails :different_settings
+  expect Population.new(small_range).minus(Population.new(other)) fails :different_settings
 }
 
 test "the largest counts that subtraction can make are usable, and larger ones are refused" {

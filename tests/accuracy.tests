@@ -2,7 +2,7 @@
 // are fixed, since an honest margin is sometimes missed.
 import percentiles { Percent, Population, Settings }
 import random
-import ./populations { Shape, draw, highest }
+import ./shapes { Shape, draw, highest }
 
 const size = 4000
 const seeds = 20

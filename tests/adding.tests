@@ -1,7 +1,7 @@
 // Sums of populations.
 import percentiles { AdditionError, Population, Settings, SubtractionError }
 import random
-import ./samples { Budget, Value, doubled, population_of, small, thousand, updated }
+import ./builders { SmallBudget, SmallValue, doubled, population_of, small, thousand, updated }
 
 test "a value can enter one population and leave another" {
   a = population_of(thousand, [10, 20, 30])
@@ -26,9 +26,9 @@ test "only a sum's own hashed counters decide whether it has a percentile" {
 }
 
 test "however updates are split, and in whatever order they're added up, the sum has them all" (
-  budget: Budget,
+  budget: SmallBudget,
   seed: Int,
-  shares: [List<(Value, Bool)>],
+  shares: [List<(SmallValue, Bool)>],
 ) {
   settings = small(budget, seed)
   var parts = shares.map(share => updated(settings, share)), rng = random.new(seed)

@@ -1,7 +1,9 @@
 // Updates that give a count with the value.
 import percentiles { CountError, Population, Settings }
 import random
-import ./samples { Budget, Value, doubled, population_of, small, thousand, updated }
+import ./builders {
+  SmallBudget, SmallValue, apply, doubled, population_of, small, thousand, updated,
+}
 
 fn report(edit population: Population, value: Int, count: Int, is_insert: Bool) {
   if is_insert {
@@ -39,12 +41,12 @@ test "what's inserted with counts saves as single insertions do, and can be remo
 }
 
 test "a count is the same as that many single updates" (
-  budget: Budget,
+  budget: SmallBudget,
   seed: Int,
-  reports: [(Value, u8, Bool)],
+  reports: [(SmallValue, u8, Bool)],
 ) {
   settings = small(budget, seed)
-  var population = Population.new(settings), singles = List<(Value, Bool)>()
+  var population = Population.new(settings), singles = List<(SmallValue, Bool)>()
   for (value, count, is_insert) in reports {
     report(edit population, value, count, is_insert)
     singles.grow_by(count, (value, is_insert))
@@ -56,17 +58,17 @@ test "a count is the same as that many single updates" (
 // Far too many to make singly, and few enough that no generated list fills a counter.
 type Large = Int where 0 <= it <= 1 << 44
 
-fn reported(settings: Settings, reports: [(Value, Large, Bool)]) -> Population {
+fn reported(settings: Settings, reports: [(SmallValue, Large, Bool)]) -> Population {
   var population = Population.new(settings)
   for (value, count, is_insert) in reports { report(edit population, value, count, is_insert) }
   population
 }
 
 test "large counts can be reordered, split, subtracted and undone" (
-  budget: Budget,
+  budget: SmallBudget,
   seed: Int,
-  earlier: [(Value, Large, Bool)],
-  later: [(Value, Large, Bool)],
+  earlier: [(SmallValue, Large, Bool)],
+  later: [(SmallValue, Large, Bool)],
 ) {
   settings = small(budget, seed)
   var whole = reported(settings, earlier + later)
@@ -82,15 +84,18 @@ test "large counts can be reordered, split, subtracted and undone" (
 }
 
 test "with large counts, exact answers are true and there's always a percentile" (
-  budget: Budget,
+  budget: SmallBudget,
   seed: Int,
-  offers: [(Value, Large)],
+  offers: [(SmallValue, Large)],
 ) {
   population = reported(small(budget, seed), offers.map(((value, count)) => (value, count, true)))
-  ranks =
-    List.filled_by(101, top => offers.sum(((value, count)) => if value <= top { count } else { 0 }))
-  for value, rank in ranks {
-    estimate = population.rank(value)
+  lowest = population.settings.lowest
+  ranks = List.filled_by(101, offset => {
+    offers.sum(((value, count)) => if value <= lowest + offset { count } else { 0 })
+  })
+
+  for offset, rank in ranks {
+    estimate = population.rank(lowest + offset)
     if estimate.is_exact { expect estimate.count == rank }
   }
 
@@ -101,7 +106,7 @@ test "with large counts, exact answers are true and there's always a percentile"
 
   step = Int(population.exact_block_size())
   median = ranks.partition_point(rank => 2 * rank < ranks[100])
-  expect population.percentile(50).value / step == median / step
+  expect (population.percentile(50).value - lowest) / step == median / step
 }
 
 test "a count of 0 changes nothing, and nor does one below 0, which is refused" {
@@ -193,10 +198,7 @@ test "a count can reach 2^55 either way, and single updates can carry on from th
   expect report(edit population, 7, 1, is_insert) fails :too_large
   expect population.save() fails :too_large
 
-  for _ in 0..3 {
-    if is_insert { population.insert(7) } else { population.remove(7) }
-  }
-
+  for _ in 0..3 { apply(edit population, 7, is_insert) }
   expect population.size().abs() == (1 << 55) + 3 and population.rank(7).count == population.size()
 
   // A count can still leave it as it is, or bring it back.

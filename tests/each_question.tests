@@ -2,6 +2,7 @@
 // The other accuracy tests pool their questions, where a few bad ones can hide among the good.
 import percentiles { Percent, Population, Settings }
 import random
+import ./builders { population_of }
 
 const seeds = 1000
 const copies = 20
@@ -11,12 +12,6 @@ const copies = 20
 fn scattered(count: Size) -> List<Int> {
   var rng = random.new(-1)
   List.filled_by(count, _ => Int.wrap(rng.next()))
-}
-
-fn population_of(values: [Int], seed: Int) -> Population {
-  var population = Population.new(Settings { seed })
-  for value in values { population.insert(value) }
-  population
 }
 
 fn is_missed(population: Population, sorted: [Int], rank: Int) -> Bool {
@@ -31,7 +26,7 @@ test "a percentile's bounds hold at the last copy of 0x3333_3333_3333_3333" {
   rank = sorted.partition_point(v => v <= value)
   var misses = 0
   for seed in 0..seeds {
-    misses += Int(is_missed(population_of(sorted, seed), sorted, rank))
+    misses += Int(is_missed(population_of(Settings { seed }, sorted), sorted, rank))
   }
 
   // Of 1,000 seeds 10 may be expected to miss, and twice that would be three deviations out.
@@ -50,7 +45,7 @@ test "whatever a value's bits, its rank has no bias, and its margin and bounds h
   sorted = (patterns.repeat(copies) + scattered(400)).sorted()
   var tallies = patterns.map(_ => Tally {})
   for seed in 0..seeds {
-    population = population_of(sorted, seed)
+    population = population_of(Settings { seed }, sorted)
     for at, value in patterns {
       first = sorted.partition_point(v => v < value) + 1
       last = sorted.partition_point(v => v <= value)

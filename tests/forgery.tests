@@ -4,7 +4,7 @@ import leb128
 import percentiles { Population, Settings }
 import random
 import sim
-import ./samples { Budget, population_of, small }
+import ./builders { SmallBudget, population_of, small }
 
 const four = Settings { lowest: 0, highest: 3 }
 
@@ -117,10 +117,10 @@ fn try_every_call(take population: Population) {
 }
 
 test "altered bytes are refused, or else save as themselves and can be used" (
-  budget: Budget,
+  budget: SmallBudget,
   seed: Int,
 ) {
-  saved = population_of(small(budget, seed), [3, 3, 50, 99], removed: [7]).save()
+  saved = population_of(small(budget, seed), [-37, -37, 10, 59], removed: [-33]).save()
   var rng = random.new(seed)
   for _ in 0..50 {
     var body = copy saved[5..saved.size - 4]

@@ -1,11 +1,11 @@
 // Loading what was saved, and what was damaged by accident.
 import percentiles { LoadError, Population, Settings }
-import ./samples { Budget, Value, doubled, population_of, small, thousand, updated }
+import ./builders { SmallBudget, SmallValue, doubled, population_of, small, thousand, updated }
 
 test "what's saved loads as an equal population" (
-  budget: Budget,
+  budget: SmallBudget,
   seed: Int,
-  updates: [(Value, Bool)],
+  updates: [(SmallValue, Bool)],
 ) {
   population = updated(small(budget, seed), updates)
   expect Population.load(population.save()) == population

@@ -1,6 +1,6 @@
 // Saving, loading and adding together, as several machines would.
 import percentiles { Population, Settings }
-import ./samples { population_of }
+import ./builders { population_of }
 
 test "four saved populations add up to the whole, in all 24 orders" {
   settings = Settings { lowest: 0, highest: 9_999_999, memory_bytes: 256 << 10 }

@@ -11,12 +11,13 @@ test "a difference at the default settings takes no more than 1 MiB" {
   expect sim.bytes_allocated(() => { _ = population.minus(population) }) <= (1 << 20) + bookkeeping
 }
 
-type Budget = Int where 5200 <= it <= 2 << 20
+// Any range accepts these.
+type AcceptedBudget = Int where 5200 <= it <= 2 << 20
 
 test "however a population is made it keeps to its budget, and using it takes no more" (
   a: Int,
   b: Int,
-  memory_bytes: Budget,
+  memory_bytes: AcceptedBudget,
 ) {
   settings = Settings { lowest: min(a, b), highest: max(a, b), memory_bytes }
   var population = Population.new(settings), other = Population.new(settings)
@@ -38,7 +39,7 @@ test "however a population is made it keeps to its budget, and using it takes no
   expect in_use == 0
 }
 
-test "a sum takes no more than a new population" (a: Int, b: Int, memory_bytes: Budget) {
+test "a sum takes no more than a new population" (a: Int, b: Int, memory_bytes: AcceptedBudget) {
   settings = Settings { lowest: min(a, b), highest: max(a, b), memory_bytes }
   var population = Population.new(settings)
   limit = sim.bytes_allocated(() => { population = Population.new(settings) })
@@ -49,7 +50,7 @@ test "a sum takes no more than a new population" (a: Int, b: Int, memory_bytes: 
 test "loading takes no more than a new population, and nothing if it's over the limit" (
   a: Int,
   b: Int,
-  memory_bytes: Budget,
+  memory_bytes: AcceptedBudget,
 ) {
   settings = Settings { lowest: min(a, b), highest: max(a, b), memory_bytes }
   var population = Population.new(settings)

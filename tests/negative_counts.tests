@@ -1,13 +1,8 @@
 // When a percentile is refused, and when it mustn't be.
 import percentiles { Percent, Population, Settings }
+import ./builders { apply, population_of, thousand }
 
 const ten_million = Settings { lowest: 0, highest: 9_999_999 }
-
-fn population_of(settings: Settings, values: [Int]) -> Population {
-  var population = Population.new(settings)
-  for value in values { population.insert(value) }
-  population
-}
 
 // The change since a snapshot, all of whose values have left.
 fn turnover(settings: Settings, gone: [Int], arrived: [Int]) -> Population {
@@ -34,7 +29,7 @@ test "a difference whose gains outweigh its losses has ranks, but no percentiles
 }
 
 test "a difference whose gains and losses balance isn't called empty" {
-  settings = each(Settings {}, ten_million, Settings { lowest: 0, highest: 999 })
+  settings = each(Settings {}, ten_million, thousand)
   change = turnover(settings, [100], [200])
   expect change.size() == 0
   expect change.percentile(50) fails :negative_count
@@ -91,7 +86,7 @@ test "a few values, at any spacing, are refused just when the true counts say so
   var population = Population.new(), counts = [0; 8]
   for (pick, is_insert) in updates {
     value = pick << spacing
-    if is_insert { population.insert(value) } else { population.remove(value) }
+    apply(edit population, value, is_insert)
     counts[pick] += if is_insert { 1 } else { -1 }
 
     if counts.any(count => count < 0) {
@@ -125,13 +120,14 @@ test "gains and losses of any size are refused, and updates to them leave no tra
   expect change.minus(before).percentile(50) fails :empty
 }
 
-type Budget = Int where 5200 <= it <= 40_000
+// Any range accepts these, and a wide one gets noisy sketches.
+type TightBudget = Int where 5200 <= it <= 40_000
 
 test "with any settings, there's a percentile once every missing value has been inserted" (
   first: Int,
   others: [Int],
   missing: [Int],
-  memory_bytes: Budget,
+  memory_bytes: TightBudget,
   seed: Int,
   percent: Percent,
 ) {

@@ -1,7 +1,7 @@
 // Every release has to load the files in saved/, and give these answers. Never write them again: if
 // a test here fails, the change has broken the populations that people have saved.
 import percentiles { Population, Settings }
-import ./samples { population_of }
+import ./builders { population_of }
 
 // Their sketches have 26 columns and 2, which have different rules for margins.
 const wide: [u8] = embed "saved/version_1_wide.bin"

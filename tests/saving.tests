@@ -1,7 +1,7 @@
 // What saving gives, and when it fails.
 import codec
 import percentiles { Population, SaveError, Settings }
-import ./samples { Budget, Value, doubled, population_of, small, thousand, updated }
+import ./builders { SmallBudget, SmallValue, doubled, population_of, small, thousand, updated }
 
 test "the example in FORMAT.md" {
   settings = Settings { lowest: -1, highest: 4, memory_bytes: 1000, seed: 9 }
@@ -23,10 +23,10 @@ test "a new population saves in at most 100 bytes, even with the most hashed sca
 }
 
 test "equal populations save as the same bytes, whatever their history" (
-  budget: Budget,
+  budget: SmallBudget,
   seed: Int,
-  first: [(Value, Bool)],
-  second: [(Value, Bool)],
+  first: [(SmallValue, Bool)],
+  second: [(SmallValue, Bool)],
 ) {
   settings = small(budget, seed)
   sum = updated(settings, first).plus(updated(settings, second))

@@ -3,7 +3,7 @@
 // is sometimes missed.
 import percentiles { Percent, Population, Settings }
 import random
-import ./populations { Shape, draw }
+import ./shapes { Shape, draw }
 
 const size = 1000
 const seeds = 100
