@@ -2,21 +2,15 @@
 // are fixed, since an honest margin is sometimes missed.
 import percentiles { Percent, Population, Settings }
 import random
-import ./shapes { Shape, draw, highest }
+import ./shapes { Shape, Trial, draw, highest }
 
 const size = 4000
 const seeds = 20
 
-data Trial { population: Population, sorted: List<Int> }
-
 // As many values leave as stay.
 fn trial(shape: Shape, seed: Int) -> Trial {
-  var population = Population.new(Settings { lowest: 0, highest, memory_bytes: 64 << 10, seed })
-  var rng = random.new(seed + 1000), values = List<Int>()
-  for _ in 0..2 * size { values.push(draw(shape, edit rng)) }
-  for value in values { population.insert(value) }
-  for value in values.split_off(size) { population.remove(value) }
-  Trial { population, sorted: values.sorted() }
+  settings = Settings { lowest: 0, highest, memory_bytes: 64 << 10, seed }
+  Trial.new(settings, staying: size, leaving: size, rng => draw(shape, edit rng))
 }
 
 test "a count is close, and within its margin 99 times in 100" {

@@ -10,31 +10,28 @@ const seeds = 1000
 const questions_per_seed = 100
 const questions = seeds * questions_per_seed
 
-data Trial { population: Population, counts: List<Int> }
-
-// Each value has a random count of up to 1,023, which is built a bit at a time.
-fn trial(memory_bytes: Size, seed: Int) -> Trial {
-  empty = Population.new(Settings { lowest: 0, highest: values - 1, memory_bytes, seed })
-  var population = empty, counts = List.filled(values, 0), rng = random.new(seed + seeds)
+// A random count of up to 1,023 for each value, by a coin toss for each bit.
+fn random_counts(seed: Int) -> List<Int> {
+  var counts = List.filled(values, 0), rng = random.new(seed + seeds)
   for _ in 0..10 {
-    population = population.minus(empty.minus(population))
-    for value, edit count in counts {
-      count *= 2
-      if rng.chance(0.5) {
-        population.insert(value)
-        count += 1
-      }
-    }
+    for edit count in counts { count = 2 * count + Int(rng.chance(0.5)) }
   }
 
-  Trial { population, counts }
+  counts
+}
+
+fn with_counts(counts: [Int], memory_bytes: Size, seed: Int) -> Population {
+  var population = Population.new(Settings { lowest: 0, highest: values - 1, memory_bytes, seed })
+  for value, count in counts { population.insert_many(value, count) }
+  population
 }
 
 test "a count misses its margin 1 time in 100" {
   set_time_limit(120s)
   var misses = 0
   for seed in 0..seeds {
-    Trial { population, counts } = trial(6500, seed)
+    counts = random_counts(seed)
+    population = with_counts(counts, 6500, seed)
     expect population.exact_block_size() == 8
     var rng = random.new(seed)
     for _ in 0..questions_per_seed {
@@ -56,7 +53,8 @@ test "at the edge between two values, percentiles miss their bounds at most 1 ti
   (memory_bytes, block_size) = each((13_000, 2), (6500, 8))
   var misses = 0
   for seed in 0..seeds {
-    Trial { population, counts } = trial(memory_bytes, seed)
+    counts = random_counts(seed)
+    population = with_counts(counts, memory_bytes, seed)
     expect population.exact_block_size() == u64(block_size)
     var rng = random.new(seed)
     for _ in 0..questions_per_seed / 2 {

@@ -102,12 +102,12 @@ test "a few values, at any spacing, are refused just when the true counts say so
 // Doubling takes the rows' totals past 2^64, while the size and every exact counter stay 0.
 test "gains and losses of any size are refused, and updates to them leave no trace" {
   settings = Settings { lowest: 0, highest: (1 << 34) - 1, memory_bytes: 8 << 20 }
-  empty = Population.new(settings)
   gone = List.filled_by(4096, i => 4 * i)
   var change = turnover(settings, gone, gone.map(value => value + 2)), doublings = 0
   loop {
     expect change.percentile(50) fails :negative_count
-    change = change.minus(empty.minus(change)) catch :too_large { break }
+    expect Population.new(settings).minus(change).percentile(50) fails :negative_count
+    change = change.plus(change) catch :too_large { break }
     doublings += 1
   }
 

@@ -1,9 +1,9 @@
 // Checks margins and bounds under several settings, and for each kind of question by itself, so
 // that one kind's misses can't hide among the others. The seeds are fixed, since an honest margin
 // is sometimes missed.
-import percentiles { Percent, Population, Settings }
+import percentiles { Percent, Settings }
 import random
-import ./shapes { Shape, draw }
+import ./shapes { Shape, Trial, draw }
 
 const size = 1000
 const seeds = 100
@@ -48,15 +48,9 @@ fn Setup.draw(self, shape: Shape, edit rng: random.Rng) -> Int {
   }
 }
 
-data Trial { population: Population, sorted: List<Int> }
-
 fn Setup.trial(self, shape: Shape, seed: Int) -> Trial {
-  var population = Population.new(Settings { ..@settings(), seed })
-  var rng = random.new(seed + 1000), values = List<Int>()
-  for _ in 0..size + size / 4 { values.push(@draw(shape, edit rng)) }
-  for value in values { population.insert(value) }
-  for value in values.split_off(size) { population.remove(value) }
-  Trial { population, sorted: values.sorted() }
+  settings = Settings { ..@settings(), seed }
+  Trial.new(settings, staying: size, leaving: size / 4, rng => @draw(shape, edit rng))
 }
 
 type Question = at_most | at_least | between | just_one

@@ -1,5 +1,7 @@
-// Shapes of population, for the tests of accuracy.
+// Random populations of several shapes, for the tests of accuracy.
+import percentiles { Population, Settings }
 import random
+import ./builders { population_of }
 
 // Every value is from 0 to this.
 pub const highest = 999_999_999
@@ -23,5 +25,23 @@ pub fn draw(shape: Shape, edit rng: random.Rng) -> Int {
     :band => 123_456_789 + rng.below(3000)
     :spikes => if rng.chance(0.5) { 1000 * 3.pow(rng.below(8)) } else { rng.below(3_000_000) }
     :comb => 4096 * rng.below(300)
+  }
+}
+
+// A population, with a sorted list of its values to check its answers against.
+pub data Trial { population: Population, sorted: List<Int> }
+
+// Inserts values that are drawn by the settings' seed, and removes the last of them again.
+pub fn Trial.new(
+  settings: Settings,
+  staying: Size,
+  leaving: Size,
+  draw_value: fn(edit random.Rng) -> Int,
+) -> Trial {
+  var rng = random.new(settings.seed + 1000), values = List<Int>()
+  for _ in 0..staying + leaving { values.push(draw_value(edit rng)) }
+  Trial {
+    population: population_of(settings, values, removed: values[staying..]),
+    sorted: values[..staying].sorted(),
   }
 }
