@@ -1,7 +1,5 @@
 import random
-import ./tests/builders {
-  SmallBudget, SmallValue, apply, population_of, small, small_range, updated,
-}
+import ./tests/builders { SmallBudget, SmallValue, population_of, small, small_range, updated }
 
 // The plain version of a range count.
 fn true_count(updates: [(SmallValue, Bool)], low: Int, high: Int) -> Int {
@@ -219,88 +217,4 @@ test "a percentile and its bounds are in the same exact block as the true value"
   block = (true_percentile(values.map(v => Int(v)).sorted(), percent) + 40) / step
   expect found.low <= found.value <= found.high
   expect (found.low + 40) / step == block and (found.high + 40) / step == block
-}
-
-test "subtracting a snapshot leaves just the later updates" (
-  budget: SmallBudget,
-  seed: Int,
-  before: [(SmallValue, Bool)],
-  after: [(SmallValue, Bool)],
-) {
-  var population = updated(small(budget, seed), before)
-  snapshot = population
-  for (value, is_insert) in after { apply(edit population, value, is_insert) }
-  expect population.minus(snapshot) == updated(small(budget, seed), after)
-}
-
-test "a difference counts what left as negative, and then has no percentiles" {
-  change = population_of(small_range, [5, 30, 31]).minus(population_of(small_range, [1, 5]))
-  expect change.size() == 1 and change.rank(10).count == -1
-  expect change.percentile(50) fails :negative_count
-}
-
-test "populations with different settings can't be subtracted" {
-  other = each(
-    Settings { ..small_range, lowest: -41 },
-    Settings { ..small_range, highest: 61 },
-    Settings { ..small_range, memory_bytes: 500 },
-    Settings { ..small_range, seed: 1 },
-  )
-  expect Population.new(small_range).minus(Population.new(other)) fails :different_settings
-}
-
-test "the largest counts that subtraction can make are usable, and larger ones are refused" {
-  settings = Settings { memory_bytes: 5200 }
-  empty = Population.new(settings)
-  var population = population_of(settings, [12345])
-  for _ in 0..54 { population = population.minus(empty.minus(population)) }
-  expect population.size() == 1 << 54 and population.rank(12345).count == 1 << 54
-  expect population.percentile(99.9).value == 12345
-  expect population.minus(empty.minus(population)) fails :too_large
-
-  // Updates can go on past that, in either direction, though subtraction can't.
-  var negated = empty.minus(population)
-  population.insert(12345)
-  negated.remove(12345)
-  expect population.rank(12345).count == (1 << 54) + 1
-  expect negated.rank(12345).count == -(1 << 54) - 1
-  expect population.minus(empty) fails :too_large
-  expect negated.minus(empty) fails :too_large
-}
-
-test "the largest counts of both signs can be asked about and updated" {
-  settings = Settings { memory_bytes: each(5200, 40_000), seed: each(0..3) }
-  has_negatives = each(false, true)
-  empty = Population.new(settings)
-  var population = copy empty, rng = random.new(settings.seed)
-  values = [Int.min_value(), Int.max_value()] + List.filled_by(200, _ => Int.wrap(rng.next()))
-  for value in values {
-    apply(edit population, value, not has_negatives or rng.chance(0.5))
-  }
-
-  // Doubling stops once some counter is over 2^53.
-  size = population.size()
-  below_zero = population.rank(-1).count
-  var factor = 1
-  loop {
-    population = population.minus(empty.minus(population)) catch :too_large { break }
-    factor *= 2
-  }
-
-  expect factor >= 1 << 46 and population.size() == size * factor
-  expect population.rank(-1) == Estimate { count: below_zero * factor, margin: 0, is_exact: true }
-  for value in values[2..40] {
-    through = population.rank(value)
-    above = population.count_between(value + 1, Int.max_value())
-    expect through.count + above.count == size * factor and through.margin == above.margin
-  }
-
-  if not has_negatives {
-    found = population.percentile(50)
-    expect found.low <= found.value <= found.high
-  }
-
-  before = population
-  for value in values { population.insert(value) }
-  expect population.minus(before) == population_of(settings, values)
 }

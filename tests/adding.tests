@@ -1,5 +1,5 @@
 // Sums of populations.
-import percentiles { AdditionError, Population, Settings, SubtractionError }
+import percentiles { AdditionError, Population, Settings }
 import random
 import ./builders { SmallBudget, SmallValue, doubled, population_of, small, thousand, updated }
 
@@ -81,13 +81,9 @@ test "a sum is too large if just its size is, or just a hashed counter" {
   expect balanced.plus(population_of(Settings {}, [6])) fails :too_large
 }
 
-test "a sum and a difference each fail in their own words" {
+test "a sum fails in its own words" {
   expect AdditionError.all.map(error => "{error}") == [
     "only populations with the same settings can be added",
     "the sum has a count that's too large",
-  ]
-  expect SubtractionError.all.map(error => "{error}") == [
-    "only populations with the same settings can be subtracted",
-    "the difference has a count that's too large",
   ]
 }
