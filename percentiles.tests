@@ -1,5 +1,7 @@
 import random
-import ./tests/builders { SmallBudget, SmallValue, population_of, small, small_range, updated }
+import ./tests/builders {
+  SmallBudget, SmallValue, population_of, small, small_range, thousand, updated,
+}
 
 // The plain version of a range count.
 fn true_count(updates: [(SmallValue, Bool)], low: Int, high: Int) -> Int {
@@ -17,6 +19,17 @@ test "ranks and range counts include their ends" {
   expect population.count_between(Int.min_value(), Int.max_value()).count == 5
 }
 
+test "a range is cut to fit, and has exactly 0 values if it's backward or wholly outside" {
+  settings = Settings { lowest: -500, highest: 9_999_999, memory_bytes: 16 << 10 }
+  population = population_of(settings, [-500, 3, 9_999_999])
+  for (low, high) in [(Int.min_value(), -501), (10_000_000, Int.max_value()), (4, 2)] {
+    expect "{population.count_between(low, high)}" == "exactly 0"
+  }
+
+  expect "{population.count_between(-501, 10_000_000)}" == "exactly 3"
+  expect "{population.count_between(3, 3)}" == "1 ± 0"
+}
+
 test "a value outside the range is refused, and changes nothing" {
   var population = population_of(small_range, [1])
   value = each(Int.min_value(), -41, 61, Int.max_value())
@@ -31,6 +44,19 @@ test "settings that can't work are refused" {
   for memory_bytes in 0..432 {
     expect Population.new(Settings { ..small_range, memory_bytes }) fails :too_little_memory
   }
+}
+
+test "settings are refused in their own words, and for their range first" {
+  (settings, expected) = each(
+    (Settings { lowest: 1, highest: 0, memory_bytes: 0 }, "the lowest value is above the highest"),
+    (
+      Settings { lowest: 0, highest: 0, memory_bytes: 7 },
+      "memory_bytes is too small for this range",
+    ),
+  )
+  var message = ""
+  _ = Population.new(settings) catch reason { message = "{reason}" }
+  expect message == expected
 }
 
 test "any range keeps to its budget, with every scale exact that fits an equal share" (
@@ -68,6 +94,17 @@ test "a budget is put to use" {
 test "a range of one value needs one counter" {
   population = population_of(Settings { lowest: 9, highest: 9, memory_bytes: 8 }, [9, 9])
   expect population.rank(8).count == 0 and population.rank(9).count == 2
+}
+
+test "a range of one value can be at either end of the Ints" {
+  (value, expected) = each(
+    (Int.max_value(), "exactly 9223372036854775807"),
+    (Int.min_value(), "exactly -9223372036854775808"),
+  )
+  var population = Population.new(Settings { lowest: value, highest: value, memory_bytes: 8 })
+  population.insert_many(value, 3)
+  expect "{population.rank(value)}" == "exactly 3"
+  expect "{population.percentile(0)}" == expected and "{population.percentile(100)}" == expected
 }
 
 test "with room for every scale, every count is exact" (
@@ -114,6 +151,26 @@ test "with room for every scale, every percentile is exact" (
   found = population.percentile(percent_of(percent))
   value = true_percentile(stay.map(v => Int(v)).sorted(), percent)
   expect found == Percentile { value, low: value, high: value, is_exact: true }
+}
+
+test "a percent's sixth decimal place picks out one value in a hundred million" {
+  var population = population_of(thousand, [2])
+  population.insert_many(1, 99_999_999)
+  expect "{population.percentile(99.999999)}" == "exactly 1"
+  expect "{population.percentile(100)}" == "exactly 2"
+
+  population.insert(2)
+  expect "{population.percentile(99.999999)}" == "exactly 2"
+}
+
+test "a percentile is refused in its own words" {
+  var population = Population.new(thousand), message = ""
+  _ = population.percentile(50) catch reason { message = "{reason}" }
+  expect message == "the population is empty"
+
+  population.remove(5)
+  _ = population.percentile(50) catch reason { message = "{reason}" }
+  expect message == "a value has been removed more often than it was inserted"
 }
 
 test "there's no percentile while a removal is waiting for its insertion" {

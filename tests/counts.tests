@@ -234,3 +234,16 @@ test "a count is too large if just the size would be, or just a hashed counter" 
   expect balanced.insert_many(6, 1) fails :too_large
   expect balanced == snapshot
 }
+
+test "a count that's refused at the last scale leaves a negative count as it was" {
+  var population = Population.new(thousand)
+  population.insert_many(0, 1 << 55)
+  population.remove(999)
+  before = population
+  expect population.insert_many(999, 2) fails :too_large
+  expect population == before
+  expect population.percentile(50) fails :negative_count
+
+  population.insert_many(999, 1)
+  expect population.size() == 1 << 55 and "{population.percentile(100)}" == "exactly 0"
+}

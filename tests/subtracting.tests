@@ -1,7 +1,9 @@
 // Differences of populations.
 import percentiles { Estimate, Population, Settings, SubtractionError }
 import random
-import ./builders { SmallBudget, SmallValue, apply, population_of, small, small_range, updated }
+import ./builders {
+  SmallBudget, SmallValue, apply, population_of, small, small_range, thousand, updated,
+}
 
 test "subtracting a snapshot leaves just the later updates" (
   budget: SmallBudget,
@@ -89,6 +91,33 @@ test "the largest counts of both signs can be asked about and updated" {
   before = population
   for value in values { population.insert(value) }
   expect population.minus(before) == population_of(settings, values)
+}
+
+test "a difference is too large if just its size is" {
+  var spread = Population.new(thousand)
+  for value in [0, 999] { spread.insert_many(value, 1 << 53) }
+  expect spread.minus(population_of(thousand, [], removed: [500])) fails :too_large
+
+  smaller = spread.minus(population_of(thousand, [500]))
+  expect smaller.size() == (1 << 54) - 1
+  expect smaller.percentile(50) fails :negative_count
+}
+
+test "a difference is too large if just a hashed counter is" {
+  var balanced = Population.new()
+  balanced.insert_many(6, 1 << 53)
+  balanced.remove_many(7, 1 << 53)
+  expect balanced.minus(population_of(Settings {}, [], removed: [6])) fails :too_large
+  expect balanced.minus(population_of(Settings {}, [6])).size() == -1
+}
+
+test "a population may be over the limit, so long as the difference isn't" {
+  settings = each(thousand, Settings {})
+  var whole = Population.new(settings), half = Population.new(settings)
+  whole.insert_many(7, 1 << 55)
+  half.insert_many(7, 1 << 54)
+  expect whole.minus(half) == half
+  expect whole.minus(Population.new(settings)) fails :too_large
 }
 
 test "a difference fails in its own words" {
