@@ -1,25 +1,28 @@
 // What exact and hashed counters have in common.
+//
+// There are three limits on how far a counter may be from 0. They're given from the lowest up.
 
-// No counter is further from 0 than this. That leaves room to add up a counter from each of 64
-// scales, and to subtract two such sums, without overflow.
-pub const ceiling = 3 << 54
+// Nothing past this is saved or loaded. Sums and differences stop here too, since each can double a
+// counter.
+pub const save_limit = 1 << 54
 
-pub type Counter = Int where -ceiling <= it <= ceiling
+// A bulk update, which is one with a count, stops here. It then takes over 2^54 single updates to
+// cause a panic, which is more than fifty years at ten million a second.
+pub const bulk_limit = 1 << 55
+
+// A single update panics rather than pass this, so no counter ever does. That leaves room to add up
+// a counter from each of 64 scales, and to subtract two such sums, without overflow.
+pub const panic_limit = 3 << 54
+
+pub type Counter = Int where -panic_limit <= it <= panic_limit
 
 // How many insertions an update stands for, or below 0, how many removals. Any more would take a
-// counter past the ceiling, wherever it started.
-pub type Change = Int where -2 * ceiling <= it <= 2 * ceiling
-
-// An update with a count stops here. It then takes over 2^54 single updates to pass the ceiling,
-// which is more than fifty years at ten million a second.
-pub const reach = 1 << 55
-
-// Each sum or difference can double a counter, so they stop here.
-pub const largest = 1 << 54
+// counter past `panic_limit`, wherever it started.
+pub type Change = Int where -2 * panic_limit <= it <= 2 * panic_limit
 
 // Whether a number is no further from 0 than a sum of this many counters can be.
 pub spec fn is_sum_of(number: Int, counters: Int) -> Bool {
-  -counters * ceiling <= number <= counters * ceiling
+  -counters * panic_limit <= number <= counters * panic_limit
 }
 
 pub inline fn changed(counter: Counter, change: Change) -> Counter {
@@ -28,34 +31,36 @@ pub inline fn changed(counter: Counter, change: Change) -> Counter {
   Counter.of(counter + change) else counter_is_full()
 }
 
-// Whether an update with a count may change this counter. One that single updates have taken out of
-// reach can still be brought back.
-pub inline fn has_room(counter: Counter, change: Change) -> Bool {
-  claim result == stays_in_reach(counter, change)
+// Whether a bulk update may change this counter. One that single updates have taken past the limit
+// can still be brought back.
+pub inline fn bulk_limit_allows(counter: Counter, change: Change) -> Bool {
+  claim result == keeps_bulk_limit(counter, change)
 
-  -reach <= counter + change <= reach or (counter + change).abs() <= counter.abs()
+  -bulk_limit <= counter + change <= bulk_limit or (counter + change).abs() <= counter.abs()
 }
 
 pub fn counter_is_full() -> never { panic("a counter can't be more than 3 × 2^54 from 0") }
 
-pub fn has_too_large(counters: [Counter]) -> Bool {
-  claim result == not all_fit(counters, largest)
+pub inline fn exceeds_save_limit(count: Int) -> Bool { count < -save_limit or count > save_limit }
 
-  counters.any(counter => counter.abs() > largest)
+pub fn any_exceeds_save_limit(counters: [Counter]) -> Bool {
+  claim result == not all_fit(counters, save_limit)
+
+  counters.any(counter => exceeds_save_limit(counter))
 }
 
 // Subtracts each counter from its partner. Returns none if a result would be too large.
 pub fn difference(later: [Counter], earlier: [Counter]) -> List<Counter>? {
   require later.size == earlier.size
   claim if result is some(net) { is_difference(later, earlier, net) }
-  claim (result is not none) == are_within(later, earlier, largest)
+  claim (result is not none) == are_within(later, earlier, save_limit)
 
   // A list that was left to grow would have spare room, which the memory budget has no place for.
   var counters = List<Counter>()
   counters.reserve_exact(later.size)
   for at, count in later {
     net = count - earlier[at]
-    if net < -largest or net > largest { return none }
+    if exceeds_save_limit(net) { return none }
     counters.push(net)
   }
 
@@ -66,25 +71,27 @@ pub fn difference(later: [Counter], earlier: [Counter]) -> List<Counter>? {
 pub fn merge(these: [Counter], those: [Counter]) -> List<Counter>? {
   require these.size == those.size
   claim if result is some(both) { is_merge(these, those, both) }
-  claim (result is not none) == can_merge(these, those, largest)
+  claim (result is not none) == can_merge(these, those, save_limit)
 
   var counters = List<Counter>()
   counters.reserve_exact(these.size)
   for at, count in these {
     sum = count + those[at]
-    if sum < -largest or sum > largest { return none }
+    if exceeds_save_limit(sum) { return none }
     counters.push(sum)
   }
 
   counters
 }
 
-pub spec fn stays_in_reach(counter: Int, change: Int) -> Bool {
+// These two write their numbers out, so that lowering a limit can't move the claims with it.
+pub spec fn keeps_bulk_limit(counter: Int, change: Int) -> Bool {
   (counter + change).abs() <= max(1 << 55, counter.abs())
 }
 
-// The number is written out, so that lowering `ceiling` can't move the claims with it.
-pub spec fn overflows(counter: Int, change: Int) -> Bool { (counter + change).abs() > 3 << 54 }
+pub spec fn would_exceed_panic_limit(counter: Int, change: Int) -> Bool {
+  (counter + change).abs() > 3 << 54
+}
 
 // Whether no counter is further from 0 than the limit.
 pub spec fn all_fit(counters: [Int], limit: Int) -> Bool {

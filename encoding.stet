@@ -8,7 +8,7 @@ part proofs/encoding
 
 import cursor { Cursor }
 import leb128
-import ./counters { Counter, all_fit, largest }
+import ./counters { Counter, all_fit, save_limit }
 
 // The code that ends a list early.
 const rest_are_zero = 0
@@ -76,7 +76,7 @@ pub fn put_counters(edit out: List<u8>, counters: [Counter]) {
 pub fn read_counters(edit input: Cursor, size: Size) -> List<Counter>? {
   claim if result is some(counters) {
     counters.size == size
-      and all_fit(counters, largest)
+      and all_fit(counters, save_limit)
       and old input.rest == counters_bytes(counters) + input.rest
   }
 
@@ -88,7 +88,7 @@ pub fn read_counters(edit input: Cursor, size: Size) -> List<Counter>? {
   spec var consumed = List<u8>()
   while done < size {
     decreases size - done
-    invariant counters.size == size and 0 <= done <= size and all_fit(counters, largest)
+    invariant counters.size == size and 0 <= done <= size and all_fit(counters, save_limit)
     invariant every k in done..size { counters[k] == 0 }
     invariant old input.rest == consumed + input.rest
     invariant every whole: List<Counter> {
@@ -129,7 +129,7 @@ fn code_of(counter: Counter) -> Int {
 // A Size is at most 2^56, so no code that's read is for a counter that's too large.
 fn counter_of(code: Size) -> Counter {
   require code % 2 == 1
-  claim result != 0 and result.abs() <= largest and code_for(result) == code
+  claim result != 0 and result.abs() <= save_limit and code_for(result) == code
 
   distance = code / 4 + 1
   if code % 4 == 3 { distance } else { -distance }
@@ -195,6 +195,6 @@ spec fn next_nonzero(counters: [Int], start: Int) -> Int {
 // Whether the input starts with these counters, and a reader of this many has to accept them.
 spec fn comes_next(counters: [Int], size: Int, input: [u8]) -> Bool {
   counters.size == size
-    and all_fit(counters, largest)
+    and all_fit(counters, save_limit)
     and input.starts_with(counters_bytes(counters))
 }

@@ -6,8 +6,9 @@ part proofs/exact
 
 import cursor { Cursor }
 import ./counters {
-  Change, Counter, all_fit, are_within, can_merge, changed, difference, has_room, has_too_large,
-  is_difference, is_merge, is_sum_of, largest, merge, overflows, stays_in_reach,
+  Change, Counter, all_fit, are_within, can_merge, changed, difference, exceeds_save_limit,
+  bulk_limit_allows, any_exceeds_save_limit, is_difference, is_merge, is_sum_of, save_limit, merge,
+  would_exceed_panic_limit, keeps_bulk_limit,
 }
 import ./encoding { counters_bytes, put_counters, read_counters }
 
@@ -67,7 +68,7 @@ pub fn ExactScales.add(edit self, block: Size, change: Change) {
   require block < @blocks()
   claim is_changed_at((old self).counts(), @counts(), block, change)
   claim @is_within(old self, change.abs())
-  claim not (old self).would_overflow(block, change)
+  claim not (old self).would_exceed_panic_limit(block, change)
 
   before = @levels[0][block]
   @negative_blocks += Int(before + change < 0) - Int(before < 0)
@@ -86,11 +87,11 @@ pub fn ExactScales.add(edit self, block: Size, change: Change) {
   }
 }
 
-// Returns false, and changes nothing, if a counter has no room. It checks as it goes, since a
-// separate pass would take as long as the update.
+// Returns false, and changes nothing, if the bulk limit refuses a counter. It checks as it goes,
+// since a separate pass would take as long as the update.
 pub fn ExactScales.try_add(edit self, block: Size, change: Change) -> Bool {
   require block < @blocks()
-  claim result == (old self).has_room_for(block, change)
+  claim result == (old self).keeps_bulk_limit(block, change)
   claim if result {
     is_changed_at((old self).counts(), @counts(), block, change)
       and @is_within(old self, change.abs())
@@ -105,11 +106,11 @@ pub fn ExactScales.try_add(edit self, block: Size, change: Change) -> Bool {
     invariant every k in scale..@levels.size { @levels[k] == (old @levels)[k] }
     invariant every k in 0..scale {
       is_changed_at((old @levels)[k], @levels[k], ancestor(block, k), change)
-        and stays_in_reach((old @levels)[k][ancestor(block, k)], change)
+        and keeps_bulk_limit((old @levels)[k][ancestor(block, k)], change)
     }
 
     edit counter = @levels[scale][at]
-    if not has_room(counter, change) {
+    if not bulk_limit_allows(counter, change) {
       at = block
       for done in 0..scale {
         invariant @levels.size == (old @levels).size and at == ancestor(block, done)
@@ -140,7 +141,7 @@ pub fn ExactScales.try_add(edit self, block: Size, change: Change) -> Bool {
 pub fn ExactScales.minus(self, earlier: ExactScales) -> ExactScales? {
   require @blocks() == earlier.blocks()
   claim if result is some(net) { is_difference(@counts(), earlier.counts(), net.counts()) }
-  claim (result is not none) == @is_within(earlier, largest)
+  claim (result is not none) == @is_within(earlier, save_limit)
 
   proof shapes_agree(@levels, earlier.levels)
   var levels = List<List<Counter>>()
@@ -159,7 +160,7 @@ pub fn ExactScales.minus(self, earlier: ExactScales) -> ExactScales? {
 pub fn ExactScales.plus(self, other: ExactScales) -> ExactScales? {
   require @blocks() == other.blocks()
   claim if result is some(both) { is_merge(@counts(), other.counts(), both.counts()) }
-  claim (result is not none) == @can_merge(other, largest)
+  claim (result is not none) == @can_merge(other, save_limit)
 
   proof shapes_agree(@levels, other.levels)
   var levels = List<List<Counter>>()
@@ -175,10 +176,10 @@ pub fn ExactScales.plus(self, other: ExactScales) -> ExactScales? {
   ExactScales { levels, negative_blocks }
 }
 
-pub fn ExactScales.is_too_large(self) -> Bool {
-  claim result == not @fits(largest)
+pub fn ExactScales.exceeds_save_limit(self) -> Bool {
+  claim result == not @fits(save_limit)
 
-  @levels.any(level => has_too_large(level))
+  @levels.any(level => any_exceeds_save_limit(level))
 }
 
 // Only the finest scale is saved, since the others follow from it.
@@ -193,7 +194,7 @@ pub fn ExactScales.load(edit input: Cursor, blocks: Size) -> ExactScales? {
   require blocks >= 1
   claim if result is some(scales) {
     scales.counts().size == blocks
-      and scales.fits(largest)
+      and scales.fits(save_limit)
       and old input.rest == scales.saved_bytes() + input.rest
   }
 
@@ -202,7 +203,7 @@ pub fn ExactScales.load(edit input: Cursor, blocks: Size) -> ExactScales? {
   }
 
   prove every saved: ExactScales {
-    if saved.fits(largest) { all_fit(saved.levels[0], largest) }
+    if saved.fits(save_limit) { all_fit(saved.levels[0], save_limit) }
   }
 
   var levels: List<List<Counter>> = [try read_counters(edit input, blocks)], size = blocks
@@ -221,7 +222,7 @@ pub fn ExactScales.load(edit input: Cursor, blocks: Size) -> ExactScales? {
       if saved.comes_next(blocks, old input.rest) {
         levels.size < saved.levels.size
           and is_above(levels[levels.size - 1], saved.levels[levels.size])
-          and all_fit(saved.levels[levels.size], largest)
+          and all_fit(saved.levels[levels.size], save_limit)
       }
     }
 
@@ -236,9 +237,9 @@ pub fn ExactScales.load(edit input: Cursor, blocks: Size) -> ExactScales? {
 // Returns none if a counter would be too large.
 fn level_above(finer: [Counter]) -> List<Counter>? {
   require finer.size > 1
-  claim if result is some(level) { is_above(finer, level) and all_fit(level, largest) }
+  claim if result is some(level) { is_above(finer, level) and all_fit(level, save_limit) }
   claim every level: List<Counter> {
-    if is_above(finer, level) and all_fit(level, largest) { result == level }
+    if is_above(finer, level) and all_fit(level, save_limit) { result == level }
   }
 
   size = (finer.size + 1) / 2
@@ -246,7 +247,7 @@ fn level_above(finer: [Counter]) -> List<Counter>? {
   coarser.reserve_exact(size)
   for at in 0..size {
     sum = finer[2 * at] + if 2 * at + 1 < finer.size { finer[2 * at + 1] } else { 0 }
-    if sum < -largest or sum > largest { return none }
+    if exceeds_save_limit(sum) { return none }
     coarser.push(sum)
   }
 
@@ -301,18 +302,18 @@ pub fn ExactScales.block_of_rank(self, rank: Int) -> Size {
 // The count in each block. Everything else is determined by these.
 pub spec fn ExactScales.counts(self) -> [Int] { @levels[0] }
 
-// Whether every counter that covers this block would stay in reach.
-pub spec fn ExactScales.has_room_for(self, block: Int, change: Int) -> Bool {
+// Whether every counter that covers this block would keep to the bulk limit.
+pub spec fn ExactScales.keeps_bulk_limit(self, block: Int, change: Int) -> Bool {
   every scale, level in @levels {
     at = ancestor(block, scale)
-    0 <= at < level.size and stays_in_reach(level[at], change)
+    0 <= at < level.size and keeps_bulk_limit(level[at], change)
   }
 }
 
-pub spec fn ExactScales.would_overflow(self, block: Int, change: Int) -> Bool {
+pub spec fn ExactScales.would_exceed_panic_limit(self, block: Int, change: Int) -> Bool {
   any scale, level in @levels {
     at = ancestor(block, scale)
-    0 <= at < level.size and overflows(level[at], change)
+    0 <= at < level.size and would_exceed_panic_limit(level[at], change)
   }
 }
 
@@ -334,7 +335,7 @@ pub spec fn ExactScales.saved_bytes(self) -> List<u8> { counters_bytes(@levels[0
 
 // Whether the input starts with these scales, and loading this many blocks has to accept them.
 spec fn ExactScales.comes_next(self, blocks: Int, input: [u8]) -> Bool {
-  @counts().size == blocks and @fits(largest) and input.starts_with(@saved_bytes())
+  @counts().size == blocks and @fits(save_limit) and input.starts_with(@saved_bytes())
 }
 
 // The counters that it takes for this many blocks, and for all the scales above them.

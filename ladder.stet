@@ -13,7 +13,7 @@ part proofs/ladder
 
 import cursor { Cursor }
 import random
-import ./counters { Change, Counter, is_difference, is_merge, is_sum_of, largest }
+import ./counters { Change, Counter, is_difference, is_merge, is_sum_of, save_limit }
 import ./exact { ExactScales, is_changed_at }
 import ./layout { Layout, exact_counters, rows }
 import ./sketch { Lean, Sketch }
@@ -79,17 +79,17 @@ pub spec fn Ladder.is_like(self, other: Ladder) -> Bool {
 pub fn Ladder.add(edit self, offset: u64, change: Change) {
   require offset <= @span
   claim @is_updated(old self, offset, change) and @is_within(old self, change.abs())
-  claim not (old self).would_overflow(offset, change)
+  claim not (old self).would_exceed_panic_limit(offset, change)
 
   @exact.add(@block_of(offset), change)
   for scale, edit sketch in @sketches { sketch.add(offset >> scale, change) }
 }
 
-// Returns false, and changes nothing, if a counter has no room.
+// Returns false, and changes nothing, if the bulk limit refuses a counter.
 pub fn Ladder.try_add(edit self, offset: u64, change: Change) -> Bool {
   require offset <= @span
   claim never panics
-  claim result == (old self).has_room_for(offset, change)
+  claim result == (old self).keeps_bulk_limit(offset, change)
   claim if result {
     @is_updated(old self, offset, change) and @is_within(old self, change.abs())
   } else {
@@ -103,7 +103,7 @@ pub fn Ladder.try_add(edit self, offset: u64, change: Change) -> Bool {
   if not @exact.try_add(@block_of(offset), change) { return false }
 
   for scale, edit sketch in @sketches {
-    prove sketch.has_room_for(offset >> scale, change)
+    prove sketch.keeps_bulk_limit(offset >> scale, change)
     sketch.add(offset >> scale, change)
   }
 
@@ -114,7 +114,7 @@ pub fn Ladder.try_add(edit self, offset: u64, change: Change) -> Bool {
 pub fn Ladder.minus(self, earlier: Ladder) -> Ladder? {
   proved require @is_like(earlier)
   claim if result is some(net) { net.is_net_of(self, earlier) }
-  claim (result is not none) == @is_within(earlier, largest)
+  claim (result is not none) == @is_within(earlier, save_limit)
 
   var sketches = List<Sketch>()
   sketches.reserve_exact(@sketches.size)
@@ -126,7 +126,7 @@ pub fn Ladder.minus(self, earlier: Ladder) -> Ladder? {
 pub fn Ladder.plus(self, other: Ladder) -> Ladder? {
   proved require @is_like(other)
   claim if result is some(both) { both.is_merge_of(self, other) }
-  claim (result is not none) == @can_merge(other, largest)
+  claim (result is not none) == @can_merge(other, save_limit)
 
   var sketches = List<Sketch>()
   sketches.reserve_exact(@sketches.size)
@@ -134,10 +134,10 @@ pub fn Ladder.plus(self, other: Ladder) -> Ladder? {
   Ladder { span: @span, exact: try @exact.plus(other.exact), sketches }
 }
 
-pub fn Ladder.is_too_large(self) -> Bool {
-  claim result == not @fits(largest)
+pub fn Ladder.exceeds_save_limit(self) -> Bool {
+  claim result == not @fits(save_limit)
 
-  @exact.is_too_large() or @sketches.any(sketch => sketch.is_too_large())
+  @exact.exceeds_save_limit() or @sketches.any(sketch => sketch.exceeds_save_limit())
 }
 
 // Writes the counters, from the finest scale up.
@@ -156,7 +156,7 @@ pub fn Ladder.load(edit input: Cursor, span: u64, layout: Layout, seed: Int) -> 
     ladder.span == span
       and ladder.has_layout(layout)
       and ladder.has_seed(seed)
-      and ladder.fits(largest)
+      and ladder.fits(save_limit)
       and old input.rest == ladder.saved_bytes() + input.rest
   }
 
@@ -169,7 +169,9 @@ pub fn Ladder.load(edit input: Cursor, span: u64, layout: Layout, seed: Int) -> 
   for scale in 0..layout.hashed_scales {
     invariant sketches.size == scale
     invariant every k, sketch in sketches {
-      sketch.columns == layout.columns and sketch.key == key_for(seed, k) and sketch.fits(largest)
+      sketch.columns == layout.columns
+        and sketch.key == key_for(seed, k)
+        and sketch.fits(save_limit)
     }
 
     invariant old input.rest == sketches_bytes(sketches) + input.rest
@@ -182,7 +184,7 @@ pub fn Ladder.load(edit input: Cursor, span: u64, layout: Layout, seed: Int) -> 
     prove every saved: Ladder {
       if saved.comes_next(span, layout, seed, old input.rest) {
         input.rest.starts_with(saved.sketches[scale].saved_bytes())
-          and saved.sketches[scale].fits(largest)
+          and saved.sketches[scale].fits(save_limit)
       }
     }
 
@@ -422,15 +424,15 @@ pub spec fn Ladder.is_updated(self, before: Ladder, offset: u64, change: Int) ->
 }
 
 // Whether this change would leave every counter within 2^55 of 0, or no further than it is.
-pub spec fn Ladder.has_room_for(self, offset: u64, change: Int) -> Bool {
-  @exact.has_room_for(offset >> @sketches.size, change)
-    and every scale, sketch in @sketches { sketch.has_room_for(offset >> scale, change) }
+pub spec fn Ladder.keeps_bulk_limit(self, offset: u64, change: Int) -> Bool {
+  @exact.keeps_bulk_limit(offset >> @sketches.size, change)
+    and every scale, sketch in @sketches { sketch.keeps_bulk_limit(offset >> scale, change) }
 }
 
 // Whether this change would take some counter more than 3 × 2^54 from 0.
-pub spec fn Ladder.would_overflow(self, offset: u64, change: Int) -> Bool {
-  @exact.would_overflow(offset >> @sketches.size, change)
-    or any scale, sketch in @sketches { sketch.would_overflow(offset >> scale, change) }
+pub spec fn Ladder.would_exceed_panic_limit(self, offset: u64, change: Int) -> Bool {
+  @exact.would_exceed_panic_limit(offset >> @sketches.size, change)
+    or any scale, sketch in @sketches { sketch.would_exceed_panic_limit(offset >> scale, change) }
 }
 
 pub spec fn Ladder.is_net_of(self, later: Ladder, earlier: Ladder) -> Bool {
@@ -482,6 +484,6 @@ spec fn Ladder.comes_next(self, span: u64, layout: Layout, seed: Int, input: [u8
   @span == span
     and @has_layout(layout)
     and @has_seed(seed)
-    and @fits(largest)
+    and @fits(save_limit)
     and input.starts_with(@saved_bytes())
 }

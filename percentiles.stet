@@ -3,8 +3,7 @@
 
 pub module
 
-// The one panic is for a counter that's passed its ceiling, which would take decades of single
-// updates.
+// The one panic is for a counter that would pass 3 × 2^54, which takes decades of single updates.
 must only panic explicitly
 must terminate
 
@@ -227,8 +226,8 @@ pub fn Population.exact_block_size(self) -> u64 {
 pub fn Population.insert(edit self, value: Int) fails OutOfRange {
   // It panics just when a counter would be more than 3 × 2^54 from 0.
   claim never panics except [counter_is_full]
-  claim before counter_is_full() { (old self).would_overflow(value, 1) }
-  claim if succeeds { not (old self).would_overflow(value, 1) }
+  claim before counter_is_full() { (old self).would_exceed_panic_limit(value, 1) }
+  claim if succeeds { not (old self).would_exceed_panic_limit(value, 1) }
 
   @update(value, 1)
 }
@@ -237,8 +236,8 @@ pub fn Population.insert(edit self, value: Int) fails OutOfRange {
 // be removed, and then counts as -1 until it's inserted.
 pub fn Population.remove(edit self, value: Int) fails OutOfRange {
   claim never panics except [counter_is_full]
-  claim before counter_is_full() { (old self).would_overflow(value, -1) }
-  claim if succeeds { not (old self).would_overflow(value, -1) }
+  claim before counter_is_full() { (old self).would_exceed_panic_limit(value, -1) }
+  claim if succeeds { not (old self).would_exceed_panic_limit(value, -1) }
 
   @update(value, -1)
 }
@@ -275,7 +274,7 @@ fn Population.update_many(edit self, value: Int, count: Int, direction: Directio
   spec in_range = (old @settings).lowest <= value <= (old @settings).highest
   claim (fails OutOfRange) == not in_range
   claim (fails CountError.count_below_zero) == (in_range and count < 0)
-  claim succeeds == (count >= 0 and (old self).has_room_for(value, direction * count))
+  claim succeeds == (count >= 0 and (old self).keeps_bulk_limit(value, direction * count))
   claim if fails {
     identical(self, old self)
   } else {
@@ -329,7 +328,7 @@ pub fn Population.save(self) -> List<u8> fails SaveError {
   claim succeeds == @ladder.fits(1 << 54)
   claim if succeeds { @saves_as(result) and result.size <= @bytes_used() + 42 }
 
-  if @ladder.is_too_large() { fail :too_large }
+  if @ladder.exceeds_save_limit() { fail :too_large }
 
   proof varint_is_compact(@settings.memory_bytes)
   proof ladder_is_compact(@ladder)
@@ -520,14 +519,14 @@ spec fn Population.is_updated(self, before: Population, value: Int, change: Int)
     and @ladder.is_within(before.ladder, change.abs())
 }
 
-spec fn Population.has_room_for(self, value: Int, change: Int) -> Bool {
+spec fn Population.keeps_bulk_limit(self, value: Int, change: Int) -> Bool {
   @settings.lowest <= value <= @settings.highest
-    and @ladder.has_room_for(@settings.offset_of(value), change)
+    and @ladder.keeps_bulk_limit(@settings.offset_of(value), change)
 }
 
-spec fn Population.would_overflow(self, value: Int, change: Int) -> Bool {
+spec fn Population.would_exceed_panic_limit(self, value: Int, change: Int) -> Bool {
   @settings.lowest <= value <= @settings.highest
-    and @ladder.would_overflow(@settings.offset_of(value), change)
+    and @ladder.would_exceed_panic_limit(@settings.offset_of(value), change)
 }
 
 spec fn Population.is_in_block(self, value: Int, block: Int) -> Bool {

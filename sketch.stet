@@ -12,8 +12,9 @@ part proofs/sketch
 
 import cursor { Cursor }
 import ./counters {
-  Change, Counter, all_fit, are_within, can_merge, ceiling, counter_is_full, difference, has_room,
-  has_too_large, is_difference, is_merge, largest, merge, overflows, stays_in_reach,
+  Change, Counter, all_fit, are_within, can_merge, panic_limit, counter_is_full, difference,
+  bulk_limit_allows, any_exceeds_save_limit, is_difference, is_merge, save_limit, merge,
+  would_exceed_panic_limit, keeps_bulk_limit,
 }
 import ./encoding { counters_bytes, put_counters, read_counters }
 import ./layout { rows }
@@ -44,14 +45,16 @@ pub fn Sketch.is_like(self, other: Sketch) -> Bool {
   @key == other.key and @columns == other.columns
 }
 
-// Whether each counter that `add` would change has room.
+// Whether the bulk limit allows each change that `add` would make.
 pub fn Sketch.can_add(self, block: u64, change: Change) -> Bool {
-  claim result == @has_room_for(block, change)
+  claim result == @keeps_bulk_limit(block, change)
 
   hash = mix((block / 2) +% @key)
   lean = if block % 2 == 0 { change } else { -change }
   for row in 0..rows {
-    if not has_room(@counters[place(hash, row, @columns)], signed(hash, row, lean)) { return false }
+    if not bulk_limit_allows(@counters[place(hash, row, @columns)], signed(hash, row, lean)) {
+      return false
+    }
   }
 
   true
@@ -71,8 +74,8 @@ pub fn Sketch.add(edit self, block: u64, change: Change) {
 
     spec here = place(hash, row, @columns)
     prove change * weight(@key, @columns, block, here) == signed(hash, row, lean)
-    prove if (old self).has_room_for(block, change) {
-      stays_in_reach(@counters[here], signed(hash, row, lean))
+    prove if (old self).keeps_bulk_limit(block, change) {
+      keeps_bulk_limit(@counters[here], signed(hash, row, lean))
     }
 
     @add_at(place(hash, row, @columns), row, signed(hash, row, lean))
@@ -90,7 +93,7 @@ inline fn Sketch.add_at(edit self, at: Size, row: Row, change: Change) {
   amount = growth(counter, change)
 
   // This is quicker than `changed` here, since `growth` needs the same distance from 0.
-  if (counter + change).abs() > ceiling { counter_is_full() }
+  if (counter + change).abs() > panic_limit { counter_is_full() }
   @counters[at] = counter + change
   @totals.add(row, amount)
 
@@ -102,7 +105,7 @@ inline fn Sketch.add_at(edit self, at: Size, row: Row, change: Change) {
 pub fn Sketch.minus(self, earlier: Sketch) -> Sketch? {
   require @is_like(earlier)
   claim if result is some(net) { net.is_net_of(self, earlier) }
-  claim (result is not none) == @is_within(earlier, largest)
+  claim (result is not none) == @is_within(earlier, save_limit)
 
   counters = try difference(@counters, earlier.counters)
   Sketch { key: @key, columns: @columns, totals: RowTotals.of(counters), counters }
@@ -112,16 +115,16 @@ pub fn Sketch.minus(self, earlier: Sketch) -> Sketch? {
 pub fn Sketch.plus(self, other: Sketch) -> Sketch? {
   require @is_like(other)
   claim if result is some(both) { both.is_merge_of(self, other) }
-  claim (result is not none) == @can_merge(other, largest)
+  claim (result is not none) == @can_merge(other, save_limit)
 
   counters = try merge(@counters, other.counters)
   Sketch { key: @key, columns: @columns, totals: RowTotals.of(counters), counters }
 }
 
-pub fn Sketch.is_too_large(self) -> Bool {
-  claim result == not @fits(largest)
+pub fn Sketch.exceeds_save_limit(self) -> Bool {
+  claim result == not @fits(save_limit)
 
-  has_too_large(@counters)
+  any_exceeds_save_limit(@counters)
 }
 
 pub fn Sketch.save(self, edit out: List<u8>) {
@@ -136,14 +139,14 @@ pub fn Sketch.load(edit input: Cursor, columns: Size, key: u64) -> Sketch? {
   claim if result is some(sketch) {
     sketch.columns == columns
       and sketch.key == key
-      and sketch.fits(largest)
+      and sketch.fits(save_limit)
       and old input.rest == sketch.saved_bytes() + input.rest
   }
 
   claim every saved: Sketch {
     if saved.columns == columns
         and saved.key == key
-        and saved.fits(largest)
+        and saved.fits(save_limit)
         and (old input.rest).starts_with(saved.saved_bytes()) {
       result == saved
     }
@@ -278,15 +281,15 @@ pub spec fn Sketch.is_updated(self, before: Sketch, block: u64, change: Int) -> 
   }
 }
 
-pub spec fn Sketch.has_room_for(self, block: u64, change: Int) -> Bool {
+pub spec fn Sketch.keeps_bulk_limit(self, block: u64, change: Int) -> Bool {
   every at, counter in @counters {
-    stays_in_reach(counter, change * weight(@key, @columns, block, at))
+    keeps_bulk_limit(counter, change * weight(@key, @columns, block, at))
   }
 }
 
-pub spec fn Sketch.would_overflow(self, block: u64, change: Int) -> Bool {
+pub spec fn Sketch.would_exceed_panic_limit(self, block: u64, change: Int) -> Bool {
   any at, counter in @counters {
-    overflows(counter, change * weight(@key, @columns, block, at))
+    would_exceed_panic_limit(counter, change * weight(@key, @columns, block, at))
   }
 }
 

@@ -6,7 +6,7 @@
 
 part proofs/totals
 
-import ./counters { Change, Counter, ceiling }
+import ./counters { Change, Counter, panic_limit }
 import ./layout { rows }
 
 // What one carry is worth. It's more than any population's size.
@@ -46,7 +46,7 @@ pub fn RowTotals.of(counters: [Counter]) -> RowTotals {
 
 pub inline fn RowTotals.add(edit self, row: Int, amount: Counter) {
   require 0 <= row < rows
-  proved require @has_room()
+  proved require @can_carry()
   claim @is_added(old self, row, amount)
 
   sum = @remainders[row] + amount
@@ -72,7 +72,7 @@ pub spec fn RowTotals.are_of(self, counters: [Int]) -> Bool {
     and every row in 0..rows { @remainders[row] == row_total(counters, row) % base }
 }
 
-pub spec fn RowTotals.has_room(self) -> Bool { 0 <= @carries < Int.max_value() }
+pub spec fn RowTotals.can_carry(self) -> Bool { 0 <= @carries < Int.max_value() }
 
 pub spec fn RowTotals.is_added(self, before: RowTotals, row: Int, amount: Int) -> Bool {
   0 <= row < rows

@@ -67,14 +67,14 @@ pub proof fn varint_is_compact(number: Int) {
 }
 
 pub proof fn counters_are_compact(counters: [Int]) {
-  require all_fit(counters, largest), counters.size <= 1 << 55
+  require all_fit(counters, save_limit), counters.size <= 1 << 55
   claim counters_bytes(counters).size <= 8 * counters.size
 
   rest_is_compact(counters, 0)
 }
 
 proof fn rest_is_compact(counters: [Int], start: Int) {
-  require all_fit(counters, largest), 0 <= start <= counters.size <= 1 << 55
+  require all_fit(counters, save_limit), 0 <= start <= counters.size <= 1 << 55
   decreases counters.size - start
   claim bytes_from(counters, start).size <= 8 * (counters.size - start)
 

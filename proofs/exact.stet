@@ -69,10 +69,10 @@ pub proof fn merged_scales_fit(
   }
 }
 
-pub proof fn scales_have_room(scales: ExactScales, block: Int, change: Int) {
+pub proof fn scales_keep_bulk_limit(scales: ExactScales, block: Int, change: Int) {
   require 0 <= block < scales.counts().size
-  require change == 0 or (scales.fits(largest) and change.abs() <= largest)
-  claim scales.has_room_for(block, change)
+  require change == 0 or (scales.fits(save_limit) and change.abs() <= save_limit)
+  claim scales.keeps_bulk_limit(block, change)
 }
 
 // A change to one block is a change to just the counter that covers it at each scale.
@@ -83,7 +83,7 @@ pub proof fn changed_scales_fit(
   change: Int,
   limit: Int,
 ) {
-  require before.has_room_for(block, change)
+  require before.keeps_bulk_limit(block, change)
   require is_changed_at(before.counts(), after.counts(), block, change)
   require limit >= 1 << 55, before.fits(limit)
   claim after.fits(limit)
@@ -95,7 +95,7 @@ pub proof fn changed_scales_fit(
 }
 
 pub proof fn scales_are_compact(scales: ExactScales) {
-  require scales.fits(largest)
+  require scales.fits(save_limit)
   claim scales.saved_bytes().size <= 8 * scales.counter_count()
 
   counters_are_compact(scales.levels[0])

@@ -3,7 +3,7 @@
 part of ladder
 
 import ../exact {
-  counters_for, merged_scales_fit, scales_are_compact, scales_have_room, changed_scales_fit,
+  counters_for, merged_scales_fit, scales_are_compact, scales_keep_bulk_limit, changed_scales_fit,
 }
 import ../sketch {
   Step, is_sound, larger_factors_weigh_more, sketch_holds_difference, sketch_holds_update,
@@ -122,21 +122,16 @@ pub proof fn merge_fits(one: Ladder, other: Ladder, both: Ladder, limit: Int) {
   }
 }
 
-pub proof fn ladder_has_room(ladder: Ladder, offset: u64, change: Int) {
-  require offset <= ladder.span, change == 0 or (ladder.fits(largest) and change.abs() <= largest)
-  claim ladder.has_room_for(offset, change)
+pub proof fn ladder_keeps_bulk_limit(ladder: Ladder, offset: u64, change: Int) {
+  require offset <= ladder.span,
+    change == 0 or (ladder.fits(save_limit) and change.abs() <= save_limit)
+  claim ladder.keeps_bulk_limit(offset, change)
 
-  scales_have_room(ladder.exact, offset >> ladder.sketches.size, change)
+  scales_keep_bulk_limit(ladder.exact, offset >> ladder.sketches.size, change)
 }
 
-pub proof fn update_in_reach_fits(
-  before: Ladder,
-  after: Ladder,
-  offset: u64,
-  change: Int,
-  limit: Int,
-) {
-  require before.has_room_for(offset, change), after.is_updated(before, offset, change)
+pub proof fn bulk_update_fits(before: Ladder, after: Ladder, offset: u64, change: Int, limit: Int) {
+  require before.keeps_bulk_limit(offset, change), after.is_updated(before, offset, change)
   require limit >= 1 << 55, before.fits(limit)
   claim after.fits(limit)
 
@@ -144,7 +139,7 @@ pub proof fn update_in_reach_fits(
 }
 
 pub proof fn ladder_is_compact(ladder: Ladder) {
-  require ladder.fits(largest)
+  require ladder.fits(save_limit)
   claim ladder.saved_bytes().size <= 8 * ladder.counter_count()
 
   // The bound holds of the exact scales and of the sketches separately.
@@ -153,7 +148,7 @@ pub proof fn ladder_is_compact(ladder: Ladder) {
 }
 
 proof fn sketches_are_compact(sketches: [Sketch]) {
-  require every sketch in sketches { sketch.fits(largest) }
+  require every sketch in sketches { sketch.fits(save_limit) }
   claim sketches_bytes(sketches).size <= 8 * sketches.sum(sketch => sketch.counter_count())
 
   if sketches.last() is some(last) {

@@ -5,7 +5,7 @@ part of percentiles
 
 import ../exact { counts_determine_scales }
 import ../ladder {
-  difference_is_held, ladder_has_room, merge_fits, sound_ladders_pass, update_in_reach_fits,
+  difference_is_held, ladder_keeps_bulk_limit, merge_fits, sound_ladders_pass, bulk_update_fits,
   update_is_held,
 }
 import ../sketch { Step, count_of, undone }
@@ -24,7 +24,8 @@ fn Population.apply(edit self, update: Update) {
 }
 
 fn Population.apply_many(edit self, update: Update, count: Int) {
-  claim succeeds == (count >= 0 and (old self).has_room_for(update.value, update.change() * count))
+  claim succeeds
+    == (count >= 0 and (old self).keeps_bulk_limit(update.value, update.change() * count))
   claim if fails {
     identical(self, old self)
   } else {
@@ -40,7 +41,8 @@ fn Population.apply_many(edit self, update: Update, count: Int) {
 
 // An update with a count gives the same population as making it that many times.
 fn a_count_repeats_the_update(population: Population, update: Update, count: Int) -> Bool {
-  claim succeeds == (count >= 0 and population.has_room_for(update.value, update.change() * count))
+  claim succeeds
+    == (count >= 0 and population.keeps_bulk_limit(update.value, update.change() * count))
   claim if succeeds { result }
 
   var at_once = copy population, singly = copy population
@@ -63,7 +65,7 @@ fn a_count_of_zero_does_nothing(edit population: Population, update: Update) {
   claim identical(population, old population)
 
   proof if population.settings.lowest <= update.value <= population.settings.highest {
-    ladder_has_room(population.ladder, population.settings.offset_of(update.value), 0)
+    ladder_keeps_bulk_limit(population.ladder, population.settings.offset_of(update.value), 0)
   }
 
   population.apply_many(update, 0)
@@ -76,7 +78,7 @@ fn ordinary_counts_are_accepted(edit population: Population, update: Update, cou
   claim succeeds == (population.settings.lowest <= update.value <= population.settings.highest)
 
   proof if population.settings.lowest <= update.value <= population.settings.highest {
-    ladder_has_room(
+    ladder_keeps_bulk_limit(
       population.ladder,
       population.settings.offset_of(update.value),
       update.change() * count,
@@ -86,13 +88,13 @@ fn ordinary_counts_are_accepted(edit population: Population, update: Update, cou
   population.apply_many(update, count)
 }
 
-// No count uses up the room that single updates need, between 2^55 and the ceiling.
+// No count uses up the room that single updates need, between 2^55 and 3 × 2^54.
 fn counts_leave_room(edit population: Population, update: Update, count: Int, limit: Int) {
   proved require limit >= 1 << 55 and population.ladder.fits(limit)
   claim population.ladder.fits(limit)
 
   population.apply_many(update, count)
-  proof update_in_reach_fits(
+  proof bulk_update_fits(
     (old population).ladder,
     population.ladder,
     population.settings.offset_of(update.value),
@@ -167,7 +169,7 @@ fn addition_makes_the_updates(first: Population, updates: [Update]) -> Bool {
 
   proof merge_fits(first.ladder, second.ladder, whole.ladder, 1 << 54)
   sum = first.plus(second) catch reason {
-    return reason is :too_large and whole.ladder.is_too_large()
+    return reason is :too_large and whole.ladder.exceeds_save_limit()
   }
 
   proof counts_determine_scales(sum.ladder.exact, whole.ladder.exact)

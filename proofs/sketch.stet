@@ -151,7 +151,7 @@ pub proof fn sound_rows_fit(sketch: Sketch, steps: [Step], scale: Scale) {
 }
 
 pub proof fn sketch_is_compact(sketch: Sketch) {
-  require sketch.fits(largest)
+  require sketch.fits(save_limit)
   claim sketch.saved_bytes().size <= 8 * sketch.counter_count()
 
   counters_are_compact(sketch.counters)

@@ -46,15 +46,15 @@ pub proof fn totals_follow(
 
 pub proof fn carries_fit(totals: RowTotals, counters: [Int]) {
   require totals.are_of(counters), counters.size <= 1 << 56
-  require every counter in counters { counter.abs() <= ceiling }
-  claim totals.has_room()
+  require every counter in counters { counter.abs() <= panic_limit }
+  claim totals.can_carry()
 
-  prove every row in 0..rows { row_total(counters, row) <= ceiling * counters.size } by {
+  prove every row in 0..rows { row_total(counters, row) <= panic_limit * counters.size } by {
     sum_bounds(
       range_list(0, counters.size),
       at => if at % rows == row { counters[at].abs() } else { 0 },
       0,
-      ceiling,
+      panic_limit,
     )
   }
 
