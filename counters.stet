@@ -49,36 +49,29 @@ pub fn any_exceeds_save_limit(counters: [Counter]) -> Bool {
   counters.any(counter => exceeds_save_limit(counter))
 }
 
-// Subtracts each counter from its partner. Returns none if a result would be too large.
-pub fn difference(later: [Counter], earlier: [Counter]) -> List<Counter>? {
-  require later.size == earlier.size
-  claim if result is some(net) { is_difference(later, earlier, net) }
-  claim (result is not none) == are_within(later, earlier, save_limit)
+// The two ways to combine populations, which every layer does a counter at a time.
+pub type Operation = plus | minus
+
+// Adds or subtracts each counter's partner. Returns none if a result would exceed the save limit.
+//
+// This and each `combine` above it are inline, so that the operation is chosen as the code is
+// built, and not for each counter.
+pub inline fn combine(these: [Counter], operation: Operation, those: [Counter]) -> List<Counter>? {
+  require these.size == those.size
+  claim if result is some(combined) { is_combination(combined, these, operation, those) }
+  claim (result is not none) == combination_fits(these, operation, those, save_limit)
 
   // A list that was left to grow would have spare room, which the memory budget has no place for.
   var counters = List<Counter>()
-  counters.reserve_exact(later.size)
-  for at, count in later {
-    net = count - earlier[at]
-    if exceeds_save_limit(net) { return none }
-    counters.push(net)
-  }
-
-  counters
-}
-
-// Adds each counter to its partner. Returns none if a result would be too large.
-pub fn merge(these: [Counter], those: [Counter]) -> List<Counter>? {
-  require these.size == those.size
-  claim if result is some(both) { is_merge(these, those, both) }
-  claim (result is not none) == can_merge(these, those, save_limit)
-
-  var counters = List<Counter>()
   counters.reserve_exact(these.size)
-  for at, count in these {
-    sum = count + those[at]
-    if exceeds_save_limit(sum) { return none }
-    counters.push(sum)
+  for at, counter in these {
+    count = match operation {
+      :plus => counter + those[at]
+      :minus => counter - those[at]
+    }
+
+    if exceeds_save_limit(count) { return none }
+    counters.push(count)
   }
 
   counters
@@ -98,26 +91,26 @@ pub spec fn all_fit(counters: [Int], limit: Int) -> Bool {
   every counter in counters { -limit <= counter <= limit }
 }
 
-pub spec fn is_difference(later: [Int], earlier: [Int], net: [Int]) -> Bool {
-  later.size == net.size
-    and earlier.size == net.size
-    and every at in 0..net.size { net[at] == later[at] - earlier[at] }
+pub spec fn Operation.of(self, a: Int, b: Int) -> Int {
+  match self {
+    :plus => a + b
+    :minus => a - b
+  }
 }
 
-// Whether each counter is at most this far from its partner.
-pub spec fn are_within(these: [Int], those: [Int], distance: Int) -> Bool {
+pub spec fn is_combination(
+  combined: [Int],
+  these: [Int],
+  operation: Operation,
+  those: [Int],
+) -> Bool {
+  these.size == combined.size
+    and those.size == combined.size
+    and every at in 0..combined.size { combined[at] == operation.of(these[at], those[at]) }
+}
+
+// Whether each counter, plus or minus its partner, is no further from 0 than the limit.
+pub spec fn combination_fits(these: [Int], operation: Operation, those: [Int], limit: Int) -> Bool {
   these.size == those.size
-    and every at in 0..these.size { -distance <= these[at] - those[at] <= distance }
-}
-
-pub spec fn is_merge(these: [Int], those: [Int], both: [Int]) -> Bool {
-  these.size == both.size
-    and those.size == both.size
-    and every at in 0..both.size { both[at] == these[at] + those[at] }
-}
-
-// Whether each counter and its partner add up to no further from 0 than the limit.
-pub spec fn can_merge(these: [Int], those: [Int], limit: Int) -> Bool {
-  these.size == those.size
-    and every at in 0..these.size { -limit <= these[at] + those[at] <= limit }
+    and every at in 0..these.size { -limit <= operation.of(these[at], those[at]) <= limit }
 }

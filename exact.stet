@@ -6,9 +6,9 @@ part proofs/exact
 
 import cursor { Cursor }
 import ./counters {
-  Change, Counter, all_fit, are_within, can_merge, changed, difference, exceeds_save_limit,
-  bulk_limit_allows, any_exceeds_save_limit, is_difference, is_merge, is_sum_of, save_limit, merge,
-  would_exceed_panic_limit, keeps_bulk_limit,
+  Change, Counter, Operation, all_fit, any_exceeds_save_limit, bulk_limit_allows, changed,
+  combination_fits, combine, exceeds_save_limit, is_combination, is_sum_of, keeps_bulk_limit,
+  save_limit, would_exceed_panic_limit,
 }
 import ./encoding { counters_bytes, put_counters, read_counters }
 
@@ -67,7 +67,7 @@ pub fn ExactScales.count_in(self, block: Size) -> Counter {
 pub fn ExactScales.add(edit self, block: Size, change: Change) {
   require block < @blocks()
   claim is_changed_at((old self).counts(), @counts(), block, change)
-  claim @is_within(old self, change.abs())
+  claim @combination_fits(:minus, old self, change.abs())
   claim not (old self).would_exceed_panic_limit(block, change)
 
   before = @levels[0][block]
@@ -94,7 +94,7 @@ pub fn ExactScales.try_add(edit self, block: Size, change: Change) -> Bool {
   claim result == (old self).keeps_bulk_limit(block, change)
   claim if result {
     is_changed_at((old self).counts(), @counts(), block, change)
-      and @is_within(old self, change.abs())
+      and @combination_fits(:minus, old self, change.abs())
   } else {
     identical(self, old self)
   }
@@ -137,39 +137,25 @@ pub fn ExactScales.try_add(edit self, block: Size, change: Change) -> Bool {
   true
 }
 
-// Returns none if a counter would be too large.
-pub fn ExactScales.minus(self, earlier: ExactScales) -> ExactScales? {
-  require @blocks() == earlier.blocks()
-  claim if result is some(net) { is_difference(@counts(), earlier.counts(), net.counts()) }
-  claim (result is not none) == @is_within(earlier, save_limit)
-
-  proof shapes_agree(@levels, earlier.levels)
-  var levels = List<List<Counter>>()
-  for scale, level in @levels {
-    invariant levels.size == scale
-    invariant every k in 0..scale { is_difference(@levels[k], earlier.levels[k], levels[k]) }
-
-    levels.push(try difference(level, earlier.levels[scale]))
+// Returns none if a counter would exceed the save limit.
+pub inline fn ExactScales.combine(self, operation: Operation, other: ExactScales) -> ExactScales? {
+  require @blocks() == other.blocks()
+  claim if result is some(combined) {
+    is_combination(combined.counts(), @counts(), operation, other.counts())
   }
 
-  negative_blocks = levels[0].count(count => count < 0)
-  ExactScales { levels, negative_blocks }
-}
-
-// Returns none if a counter would be too large.
-pub fn ExactScales.plus(self, other: ExactScales) -> ExactScales? {
-  require @blocks() == other.blocks()
-  claim if result is some(both) { is_merge(@counts(), other.counts(), both.counts()) }
-  claim (result is not none) == @can_merge(other, save_limit)
+  claim (result is not none) == @combination_fits(operation, other, save_limit)
 
   proof shapes_agree(@levels, other.levels)
   var levels = List<List<Counter>>()
   levels.reserve_exact(@levels.size)
   for scale, level in @levels {
     invariant levels.size == scale
-    invariant every k in 0..scale { is_merge(@levels[k], other.levels[k], levels[k]) }
+    invariant every k in 0..scale {
+      is_combination(levels[k], @levels[k], operation, other.levels[k])
+    }
 
-    levels.push(try merge(level, other.levels[scale]))
+    levels.push(try combine(level, operation, other.levels[scale]))
   }
 
   negative_blocks = levels[0].count(count => count < 0)
@@ -317,14 +303,15 @@ pub spec fn ExactScales.would_exceed_panic_limit(self, block: Int, change: Int) 
   }
 }
 
-pub spec fn ExactScales.is_within(self, other: ExactScales, distance: Int) -> Bool {
-  @levels.size == other.levels.size
-    and every scale, level in @levels { are_within(level, other.levels[scale], distance) }
-}
-
-pub spec fn ExactScales.can_merge(self, other: ExactScales, limit: Int) -> Bool {
-  @levels.size == other.levels.size
-    and every scale, level in @levels { can_merge(level, other.levels[scale], limit) }
+pub spec fn ExactScales.combination_fits(
+  self,
+  operation: Operation,
+  other: ExactScales,
+  limit: Int,
+) -> Bool {
+  @levels.size == other.levels.size and every scale, level in @levels {
+    combination_fits(level, operation, other.levels[scale], limit)
+  }
 }
 
 pub spec fn ExactScales.fits(self, limit: Int) -> Bool {

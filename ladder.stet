@@ -13,7 +13,7 @@ part proofs/ladder
 
 import cursor { Cursor }
 import random
-import ./counters { Change, Counter, is_difference, is_merge, is_sum_of, save_limit }
+import ./counters { Change, Counter, Operation, is_combination, is_sum_of, save_limit }
 import ./exact { ExactScales, is_changed_at }
 import ./layout { Layout, exact_counters, rows }
 import ./sketch { Lean, Sketch }
@@ -78,7 +78,7 @@ pub spec fn Ladder.is_like(self, other: Ladder) -> Bool {
 
 pub fn Ladder.add(edit self, offset: u64, change: Change) {
   require offset <= @span
-  claim @is_updated(old self, offset, change) and @is_within(old self, change.abs())
+  claim @is_updated(old self, offset, change) and @combination_fits(:minus, old self, change.abs())
   claim not (old self).would_exceed_panic_limit(offset, change)
 
   @exact.add(@block_of(offset), change)
@@ -91,7 +91,7 @@ pub fn Ladder.try_add(edit self, offset: u64, change: Change) -> Bool {
   claim never panics
   claim result == (old self).keeps_bulk_limit(offset, change)
   claim if result {
-    @is_updated(old self, offset, change) and @is_within(old self, change.abs())
+    @is_updated(old self, offset, change) and @combination_fits(:minus, old self, change.abs())
   } else {
     identical(self, old self)
   }
@@ -110,28 +110,19 @@ pub fn Ladder.try_add(edit self, offset: u64, change: Change) -> Bool {
   true
 }
 
-// Returns none if a counter would be too large.
-pub fn Ladder.minus(self, earlier: Ladder) -> Ladder? {
-  proved require @is_like(earlier)
-  claim if result is some(net) { net.is_net_of(self, earlier) }
-  claim (result is not none) == @is_within(earlier, save_limit)
-
-  var sketches = List<Sketch>()
-  sketches.reserve_exact(@sketches.size)
-  for scale, sketch in @sketches { sketches.push(try sketch.minus(earlier.sketches[scale])) }
-  Ladder { span: @span, exact: try @exact.minus(earlier.exact), sketches }
-}
-
-// Returns none if a counter would be too large.
-pub fn Ladder.plus(self, other: Ladder) -> Ladder? {
+// Returns none if a counter would exceed the save limit.
+pub inline fn Ladder.combine(self, operation: Operation, other: Ladder) -> Ladder? {
   proved require @is_like(other)
-  claim if result is some(both) { both.is_merge_of(self, other) }
-  claim (result is not none) == @can_merge(other, save_limit)
+  claim if result is some(combined) { combined.is_combination(self, operation, other) }
+  claim (result is not none) == @combination_fits(operation, other, save_limit)
 
   var sketches = List<Sketch>()
   sketches.reserve_exact(@sketches.size)
-  for scale, sketch in @sketches { sketches.push(try sketch.plus(other.sketches[scale])) }
-  Ladder { span: @span, exact: try @exact.plus(other.exact), sketches }
+  for scale, sketch in @sketches {
+    sketches.push(try sketch.combine(operation, other.sketches[scale]))
+  }
+
+  Ladder { span: @span, exact: try @exact.combine(operation, other.exact), sketches }
 }
 
 pub fn Ladder.exceeds_save_limit(self) -> Bool {
@@ -395,15 +386,6 @@ pub spec fn Ladder.has_seed(self, seed: Int) -> Bool {
   every scale, sketch in @sketches { sketch.key == key_for(seed, scale) }
 }
 
-// Whether each counter is at most this far from the other ladder's.
-pub spec fn Ladder.is_within(self, other: Ladder, distance: Int) -> Bool {
-  opaque
-
-  @exact.is_within(other.exact, distance)
-    and @sketches.size == other.sketches.size
-    and every scale, sketch in @sketches { sketch.is_within(other.sketches[scale], distance) }
-}
-
 pub spec fn Ladder.is_blank(self) -> Bool {
   (every count in @exact.counts() { count == 0 })
     and every sketch in @sketches { sketch.is_blank() }
@@ -435,34 +417,26 @@ pub spec fn Ladder.would_exceed_panic_limit(self, offset: u64, change: Int) -> B
     or any scale, sketch in @sketches { sketch.would_exceed_panic_limit(offset >> scale, change) }
 }
 
-pub spec fn Ladder.is_net_of(self, later: Ladder, earlier: Ladder) -> Bool {
-  @span == later.span
-    and @sketches.size == later.sketches.size
-    and @span == earlier.span
-    and @sketches.size == earlier.sketches.size
-    and is_difference(later.exact.counts(), earlier.exact.counts(), @exact.counts())
-    and every scale, sketch in @sketches {
-      sketch.is_net_of(later.sketches[scale], earlier.sketches[scale])
-    }
-}
-
-// Whether each counter and the other ladder's add up to no further from 0 than the limit.
-pub spec fn Ladder.can_merge(self, other: Ladder, limit: Int) -> Bool {
-  opaque
-
-  @exact.can_merge(other.exact, limit)
-    and @sketches.size == other.sketches.size
-    and every scale, sketch in @sketches { sketch.can_merge(other.sketches[scale], limit) }
-}
-
-pub spec fn Ladder.is_merge_of(self, one: Ladder, other: Ladder) -> Bool {
+pub spec fn Ladder.is_combination(self, one: Ladder, operation: Operation, other: Ladder) -> Bool {
   @span == one.span
     and @sketches.size == one.sketches.size
     and @span == other.span
     and @sketches.size == other.sketches.size
-    and is_merge(one.exact.counts(), other.exact.counts(), @exact.counts())
+    and is_combination(@exact.counts(), one.exact.counts(), operation, other.exact.counts())
     and every scale, sketch in @sketches {
-      sketch.is_merge_of(one.sketches[scale], other.sketches[scale])
+      sketch.is_combination(one.sketches[scale], operation, other.sketches[scale])
+    }
+}
+
+// Whether each counter, plus or minus the other ladder's, is no further from 0 than the limit. With
+// `:minus` and an earlier ladder, that says how far any counter has moved.
+pub spec fn Ladder.combination_fits(self, operation: Operation, other: Ladder, limit: Int) -> Bool {
+  opaque
+
+  @exact.combination_fits(operation, other.exact, limit)
+    and @sketches.size == other.sketches.size
+    and every scale, sketch in @sketches {
+      sketch.combination_fits(operation, other.sketches[scale], limit)
     }
 }
 

@@ -293,15 +293,16 @@ fn Population.update_many(edit self, value: Int, count: Int, direction: Directio
 pub fn Population.minus(self, earlier: Population) -> Population fails SubtractionError {
   claim never panics
   claim if succeeds {
-    result.settings == @settings and result.ladder.is_net_of(@ladder, earlier.ladder)
+    result.settings == @settings and result.ladder.is_combination(@ladder, :minus, earlier.ladder)
   }
 
   claim (fails :different_settings) == (@settings != earlier.settings)
-  claim succeeds == (@settings == earlier.settings and @ladder.is_within(earlier.ladder, 1 << 54))
+  claim succeeds
+    == (@settings == earlier.settings and @ladder.combination_fits(:minus, earlier.ladder, 1 << 54))
 
   if @settings != earlier.settings { fail :different_settings }
 
-  ladder = @ladder.minus(earlier.ladder) else fail :too_large
+  ladder = @ladder.combine(:minus, earlier.ladder) else fail :too_large
   Population { settings: @settings, ladder }
 }
 
@@ -310,15 +311,16 @@ pub fn Population.minus(self, earlier: Population) -> Population fails Subtracti
 pub fn Population.plus(self, other: Population) -> Population fails AdditionError {
   claim never panics
   claim if succeeds {
-    result.settings == @settings and result.ladder.is_merge_of(@ladder, other.ladder)
+    result.settings == @settings and result.ladder.is_combination(@ladder, :plus, other.ladder)
   }
 
   claim (fails :different_settings) == (@settings != other.settings)
-  claim succeeds == (@settings == other.settings and @ladder.can_merge(other.ladder, 1 << 54))
+  claim succeeds
+    == (@settings == other.settings and @ladder.combination_fits(:plus, other.ladder, 1 << 54))
 
   if @settings != other.settings { fail :different_settings }
 
-  ladder = @ladder.plus(other.ladder) else fail :too_large
+  ladder = @ladder.combine(:plus, other.ladder) else fail :too_large
   Population { settings: @settings, ladder }
 }
 
@@ -516,7 +518,7 @@ spec fn Population.is_updated(self, before: Population, value: Int, change: Int)
   @settings == before.settings
     and @settings.lowest <= value
     and @ladder.is_updated(before.ladder, @settings.offset_of(value), change)
-    and @ladder.is_within(before.ladder, change.abs())
+    and @ladder.combination_fits(:minus, before.ladder, change.abs())
 }
 
 spec fn Population.keeps_bulk_limit(self, value: Int, change: Int) -> Bool {

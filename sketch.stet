@@ -12,9 +12,9 @@ part proofs/sketch
 
 import cursor { Cursor }
 import ./counters {
-  Change, Counter, all_fit, are_within, can_merge, panic_limit, counter_is_full, difference,
-  bulk_limit_allows, any_exceeds_save_limit, is_difference, is_merge, save_limit, merge,
-  would_exceed_panic_limit, keeps_bulk_limit,
+  Change, Counter, Operation, all_fit, any_exceeds_save_limit, bulk_limit_allows, combination_fits,
+  combine, counter_is_full, is_combination, keeps_bulk_limit, panic_limit, save_limit,
+  would_exceed_panic_limit,
 }
 import ./encoding { counters_bytes, put_counters, read_counters }
 import ./layout { rows }
@@ -61,7 +61,7 @@ pub fn Sketch.can_add(self, block: u64, change: Change) -> Bool {
 }
 
 pub fn Sketch.add(edit self, block: u64, change: Change) {
-  claim @is_updated(old self, block, change) and @is_within(old self, change.abs())
+  claim @is_updated(old self, block, change) and @combination_fits(:minus, old self, change.abs())
 
   hash = mix((block / 2) +% @key)
   lean = if block % 2 == 0 { change } else { -change }
@@ -101,23 +101,13 @@ inline fn Sketch.add_at(edit self, at: Size, row: Row, change: Change) {
   proof totals_follow(old @totals, @totals, old @counters, @counters, row, amount)
 }
 
-// Returns none if a counter would be too large.
-pub fn Sketch.minus(self, earlier: Sketch) -> Sketch? {
-  require @is_like(earlier)
-  claim if result is some(net) { net.is_net_of(self, earlier) }
-  claim (result is not none) == @is_within(earlier, save_limit)
-
-  counters = try difference(@counters, earlier.counters)
-  Sketch { key: @key, columns: @columns, totals: RowTotals.of(counters), counters }
-}
-
-// Returns none if a counter would be too large.
-pub fn Sketch.plus(self, other: Sketch) -> Sketch? {
+// Returns none if a counter would exceed the save limit.
+pub inline fn Sketch.combine(self, operation: Operation, other: Sketch) -> Sketch? {
   require @is_like(other)
-  claim if result is some(both) { both.is_merge_of(self, other) }
-  claim (result is not none) == @can_merge(other, save_limit)
+  claim if result is some(combined) { combined.is_combination(self, operation, other) }
+  claim (result is not none) == @combination_fits(operation, other, save_limit)
 
-  counters = try merge(@counters, other.counters)
+  counters = try combine(@counters, operation, other.counters)
   Sketch { key: @key, columns: @columns, totals: RowTotals.of(counters), counters }
 }
 
@@ -293,22 +283,14 @@ pub spec fn Sketch.would_exceed_panic_limit(self, block: u64, change: Int) -> Bo
   }
 }
 
-pub spec fn Sketch.is_within(self, other: Sketch, distance: Int) -> Bool {
-  are_within(@counters, other.counters, distance)
+pub spec fn Sketch.is_combination(self, one: Sketch, operation: Operation, other: Sketch) -> Bool {
+  @is_like(one)
+    and @is_like(other)
+    and is_combination(@counters, one.counters, operation, other.counters)
 }
 
-pub spec fn Sketch.is_net_of(self, later: Sketch, earlier: Sketch) -> Bool {
-  @is_like(later)
-    and @is_like(earlier)
-    and is_difference(later.counters, earlier.counters, @counters)
-}
-
-pub spec fn Sketch.can_merge(self, other: Sketch, limit: Int) -> Bool {
-  can_merge(@counters, other.counters, limit)
-}
-
-pub spec fn Sketch.is_merge_of(self, one: Sketch, other: Sketch) -> Bool {
-  @is_like(one) and @is_like(other) and is_merge(one.counters, other.counters, @counters)
+pub spec fn Sketch.combination_fits(self, operation: Operation, other: Sketch, limit: Int) -> Bool {
+  combination_fits(@counters, operation, other.counters, limit)
 }
 
 pub spec fn Sketch.fits(self, limit: Int) -> Bool { all_fit(@counters, limit) }

@@ -52,20 +52,18 @@ pub proof fn counts_determine_scales(a: ExactScales, b: ExactScales) {
 }
 
 // If the finest scales add up, so do all the others.
-pub proof fn merged_scales_fit(
-  one: ExactScales,
-  other: ExactScales,
-  both: ExactScales,
-  limit: Int,
-) {
-  require is_merge(one.counts(), other.counts(), both.counts())
-  claim both.fits(limit) == one.can_merge(other, limit)
+pub proof fn summed_scales_fit(one: ExactScales, other: ExactScales, sum: ExactScales, limit: Int) {
+  require is_combination(sum.counts(), one.counts(), :plus, other.counts())
+  claim sum.fits(limit) == one.combination_fits(:plus, other, limit)
 
-  shapes_agree(one.levels, both.levels)
-  shapes_agree(other.levels, both.levels)
-  prove every k in 0..both.levels.size { is_merge(one.levels[k], other.levels[k], both.levels[k]) }
-  prove every k in 0..both.levels.size {
-    can_merge(one.levels[k], other.levels[k], limit) == all_fit(both.levels[k], limit)
+  shapes_agree(one.levels, sum.levels)
+  shapes_agree(other.levels, sum.levels)
+  prove every k in 0..sum.levels.size {
+    is_combination(sum.levels[k], one.levels[k], :plus, other.levels[k])
+  }
+
+  prove every k in 0..sum.levels.size {
+    combination_fits(one.levels[k], :plus, other.levels[k], limit) == all_fit(sum.levels[k], limit)
   }
 }
 

@@ -3,7 +3,7 @@
 part of ladder
 
 import ../exact {
-  counters_for, merged_scales_fit, scales_are_compact, scales_keep_bulk_limit, changed_scales_fit,
+  counters_for, summed_scales_fit, scales_are_compact, scales_keep_bulk_limit, changed_scales_fit,
 }
 import ../sketch {
   Step, is_sound, larger_factors_weigh_more, sketch_holds_difference, sketch_holds_update,
@@ -60,22 +60,22 @@ proof fn change_adds(before: [Int], after: [Int], place: Int, change: Int) {
 pub proof fn difference_is_held(
   later: Ladder,
   earlier: Ladder,
-  net: Ladder,
+  difference: Ladder,
   kept: [Step],
   taken: [Step],
 ) {
-  require later.holds(kept), earlier.holds(taken), net.is_net_of(later, earlier)
-  claim net.holds(kept + undone(taken))
+  require later.holds(kept), earlier.holds(taken), difference.is_combination(later, :minus, earlier)
+  claim difference.holds(kept + undone(taken))
 
   steps = kept + undone(taken)
-  sums_subtract(later.exact.counts(), earlier.exact.counts(), net.exact.counts())
-  prove every block, count in net.exact.counts() {
-    count == weighted(steps, offset => in_block(block, net.sketches.size, offset))
+  sums_subtract(later.exact.counts(), earlier.exact.counts(), difference.exact.counts())
+  prove every block, count in difference.exact.counts() {
+    count == weighted(steps, offset => in_block(block, difference.sketches.size, offset))
   } by {
-    undoing_subtracts(kept, taken, offset => in_block(block, net.sketches.size, offset))
+    undoing_subtracts(kept, taken, offset => in_block(block, difference.sketches.size, offset))
   }
 
-  prove every scale, sketch in net.sketches { sketch.holds(steps, scale) } by {
+  prove every scale, sketch in difference.sketches { sketch.holds(steps, scale) } by {
     sketch_holds_difference(
       later.sketches[scale],
       earlier.sketches[scale],
@@ -87,9 +87,9 @@ pub proof fn difference_is_held(
   }
 }
 
-proof fn sums_subtract(later: [Int], earlier: [Int], net: [Int]) {
-  require is_difference(later, earlier, net)
-  claim net.sum() == later.sum() - earlier.sum()
+proof fn sums_subtract(later: [Int], earlier: [Int], difference: [Int]) {
+  require is_combination(difference, later, :minus, earlier)
+  claim difference.sum() == later.sum() - earlier.sum()
 }
 
 pub proof fn sound_ladders_pass(ladder: Ladder, steps: [Step]) {
@@ -112,13 +112,13 @@ pub proof fn sound_ladders_pass(ladder: Ladder, steps: [Step]) {
   }
 }
 
-pub proof fn merge_fits(one: Ladder, other: Ladder, both: Ladder, limit: Int) {
-  require both.is_merge_of(one, other)
-  claim both.fits(limit) == one.can_merge(other, limit)
+pub proof fn sum_fits(one: Ladder, other: Ladder, sum: Ladder, limit: Int) {
+  require sum.is_combination(one, :plus, other)
+  claim sum.fits(limit) == one.combination_fits(:plus, other, limit)
 
-  merged_scales_fit(one.exact, other.exact, both.exact, limit)
-  prove every scale, sketch in both.sketches {
-    sketch.fits(limit) == one.sketches[scale].can_merge(other.sketches[scale], limit)
+  summed_scales_fit(one.exact, other.exact, sum.exact, limit)
+  prove every scale, sketch in sum.sketches {
+    sketch.fits(limit) == one.sketches[scale].combination_fits(:plus, other.sketches[scale], limit)
   }
 }
 

@@ -5,7 +5,7 @@ part of percentiles
 
 import ../exact { counts_determine_scales }
 import ../ladder {
-  difference_is_held, ladder_keeps_bulk_limit, merge_fits, sound_ladders_pass, bulk_update_fits,
+  difference_is_held, ladder_keeps_bulk_limit, sum_fits, sound_ladders_pass, bulk_update_fits,
   update_is_held,
 }
 import ../sketch { Step, count_of, undone }
@@ -136,16 +136,16 @@ fn subtraction_leaves_later_updates(snapshot: Population, updates: [Update]) -> 
   var later = copy snapshot, fresh = Population.new(snapshot.settings)
   for done, update in updates {
     invariant later.settings == snapshot.settings and fresh.settings == snapshot.settings
-    invariant fresh.ladder.is_net_of(later.ladder, snapshot.ladder)
-    invariant later.ladder.is_within(snapshot.ladder, done)
+    invariant fresh.ladder.is_combination(later.ladder, :minus, snapshot.ladder)
+    invariant later.ladder.combination_fits(:minus, snapshot.ladder, done)
 
     later.apply(update)
     fresh.apply(update)
   }
 
-  net = later.minus(snapshot)
-  proof counts_determine_scales(net.ladder.exact, fresh.ladder.exact)
-  net == fresh
+  difference = later.minus(snapshot)
+  proof counts_determine_scales(difference.ladder.exact, fresh.ladder.exact)
+  difference == fresh
 }
 
 // Adding a population is the same as making its updates, unless they'd leave a counter too large.
@@ -161,13 +161,13 @@ fn addition_makes_the_updates(first: Population, updates: [Update]) -> Bool {
   var whole = copy first, second = Population.new(first.settings)
   for update in updates {
     invariant whole.settings == first.settings and second.settings == first.settings
-    invariant whole.ladder.is_merge_of(first.ladder, second.ladder)
+    invariant whole.ladder.is_combination(first.ladder, :plus, second.ladder)
 
     whole.apply(update)
     second.apply(update)
   }
 
-  proof merge_fits(first.ladder, second.ladder, whole.ladder, 1 << 54)
+  proof sum_fits(first.ladder, second.ladder, whole.ladder, 1 << 54)
   sum = first.plus(second) catch reason {
     return reason is :too_large and whole.ladder.exceeds_save_limit()
   }
@@ -414,20 +414,20 @@ fn sound_differences_are_answered(
 
   larger = replay(settings, first)
   smaller = replay(settings, second)
-  net = larger.minus(smaller)
+  difference = larger.minus(smaller)
   proof {
     steps_count_alike(settings, first)
     steps_count_alike(settings, second)
     kept = steps_of(settings, first)
     taken = steps_of(settings, second)
-    difference_is_held(larger.ladder, smaller.ladder, net.ladder, kept, taken)
+    difference_is_held(larger.ladder, smaller.ladder, difference.ladder, kept, taken)
     prove every offset: u64 {
       count_of(kept + undone(taken), offset) == count_of(kept, offset) - count_of(taken, offset)
     }
 
-    sound_ladders_pass(net.ladder, kept + undone(taken))
+    sound_ladders_pass(difference.ladder, kept + undone(taken))
   }
 
-  _ = net.percentile(percent) catch _ { return false }
+  _ = difference.percentile(percent) catch _ { return false }
   true
 }

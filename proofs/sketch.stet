@@ -72,13 +72,15 @@ pub proof fn sketch_holds_update(
 pub proof fn sketch_holds_difference(
   later: Sketch,
   earlier: Sketch,
-  net: Sketch,
+  difference: Sketch,
   kept: [Step],
   taken: [Step],
   scale: Scale,
 ) {
-  require later.holds(kept, scale), earlier.holds(taken, scale), net.is_net_of(later, earlier)
-  claim net.holds(kept + undone(taken), scale)
+  require later.holds(kept, scale),
+    earlier.holds(taken, scale),
+    difference.is_combination(later, :minus, earlier)
+  claim difference.holds(kept + undone(taken), scale)
 }
 
 // What a counter is multiplied by in a row's total.

@@ -39,12 +39,17 @@ test "however a population is made it keeps to its budget, and using it takes no
   expect in_use == 0
 }
 
-test "a sum takes no more than a new population" (a: Int, b: Int, memory_bytes: AcceptedBudget) {
+test "a sum or a difference takes no more than a new population" (
+  a: Int,
+  b: Int,
+  memory_bytes: AcceptedBudget,
+) {
   settings = Settings { lowest: min(a, b), highest: max(a, b), memory_bytes }
   var population = Population.new(settings)
   limit = sim.bytes_allocated(() => { population = Population.new(settings) })
   population.insert(a)
   expect sim.bytes_allocated(() => { population = population.plus(population) }) <= limit
+  expect sim.bytes_allocated(() => { population = population.minus(population) }) <= limit
 }
 
 test "loading takes no more than a new population, and nothing if it's over the limit" (
