@@ -21,7 +21,7 @@ pub type Counter = Int where -panic_limit <= it <= panic_limit
 pub type Change = Int where -2 * panic_limit <= it <= 2 * panic_limit
 
 // Whether a number is no further from 0 than a sum of this many counters can be.
-pub spec fn is_sum_of(number: Int, counters: Int) -> Bool {
+pub spec fn is_within_counters(number: Int, counters: Int) -> Bool {
   -counters * panic_limit <= number <= counters * panic_limit
 }
 

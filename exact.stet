@@ -7,8 +7,8 @@ part proofs/exact
 import cursor { Cursor }
 import ./counters {
   Change, Counter, Operation, all_fit, any_exceeds_save_limit, bulk_limit_allows, changed,
-  combination_fits, combine, exceeds_save_limit, is_combination, is_sum_of, keeps_bulk_limit,
-  save_limit, would_exceed_panic_limit,
+  combination_fits, combine, exceeds_save_limit, is_combination, is_within_counters,
+  keeps_bulk_limit, save_limit, would_exceed_panic_limit,
 }
 import ./encoding { counters_bytes, put_counters, read_counters }
 
@@ -64,7 +64,7 @@ pub fn ExactScales.count_in(self, block: Size) -> Counter {
   @levels[0][block]
 }
 
-pub fn ExactScales.add(edit self, block: Size, change: Change) {
+pub fn ExactScales.update(edit self, block: Size, change: Change) {
   require block < @blocks()
   claim is_changed_at((old self).counts(), @counts(), block, change)
   claim @combination_fits(:minus, old self, change.abs())
@@ -89,7 +89,7 @@ pub fn ExactScales.add(edit self, block: Size, change: Change) {
 
 // Returns false, and changes nothing, if the bulk limit refuses a counter. It checks as it goes,
 // since a separate pass would take as long as the update.
-pub fn ExactScales.try_add(edit self, block: Size, change: Change) -> Bool {
+pub fn ExactScales.try_update(edit self, block: Size, change: Change) -> Bool {
   require block < @blocks()
   claim result == (old self).keeps_bulk_limit(block, change)
   claim if result {
@@ -243,11 +243,12 @@ fn level_above(finer: [Counter]) -> List<Counter>? {
 // The count of all the blocks before this one, which takes at most one counter from each scale.
 pub fn ExactScales.count_before(self, block: Size) -> Int {
   require block < @blocks()
-  claim result == @counts()[..block].sum() and is_sum_of(result, u64(block).bit_width())
+  claim result == @counts()[..block].sum() and is_within_counters(result, u64(block).bit_width())
 
   var count = 0, at = block
   for scale, level in @levels {
-    invariant 0 <= at <= block and is_sum_of(count, u64(block).bit_width() - u64(at).bit_width())
+    invariant 0 <= at <= block
+      and is_within_counters(count, u64(block).bit_width() - u64(at).bit_width())
     invariant if scale < @levels.size {
       at < @levels[scale].size and count + @levels[scale][..at].sum() == @counts()[..block].sum()
     } else {

@@ -6,7 +6,7 @@ type Few = Int where -5 <= it <= 5
 test "exact scales agree with a plain list of counts" (blocks: Blocks, updates: [(u8, Few)]) {
   var scales = ExactScales.new(blocks), counts = List.filled(blocks, 0)
   for (pick, change) in updates {
-    scales.add(Int(pick) % blocks, change)
+    scales.update(Int(pick) % blocks, change)
     counts[Int(pick) % blocks] += change
   }
 
@@ -38,9 +38,9 @@ test "a change is refused just when some scale has no room, and then leaves no t
 
     if fits {
       counts = after
-      expected.add(block, change)
+      expected.update(block, change)
     }
 
-    expect scales.try_add(block, change) == fits and scales == expected
+    expect scales.try_update(block, change) == fits and scales == expected
   }
 }

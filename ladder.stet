@@ -13,7 +13,7 @@ part proofs/ladder
 
 import cursor { Cursor }
 import random
-import ./counters { Change, Counter, Operation, is_combination, is_sum_of, save_limit }
+import ./counters { Change, Counter, Operation, is_combination, is_within_counters, save_limit }
 import ./exact { ExactScales, is_changed_at }
 import ./layout { Layout, exact_counters, rows }
 import ./sketch { Lean, Sketch }
@@ -76,17 +76,17 @@ pub spec fn Ladder.is_like(self, other: Ladder) -> Bool {
     and every scale, sketch in @sketches { sketch.is_like(other.sketches[scale]) }
 }
 
-pub fn Ladder.add(edit self, offset: u64, change: Change) {
+pub fn Ladder.update(edit self, offset: u64, change: Change) {
   require offset <= @span
   claim @is_updated(old self, offset, change) and @combination_fits(:minus, old self, change.abs())
   claim not (old self).would_exceed_panic_limit(offset, change)
 
-  @exact.add(@block_of(offset), change)
-  for scale, edit sketch in @sketches { sketch.add(offset >> scale, change) }
+  @exact.update(@block_of(offset), change)
+  for scale, edit sketch in @sketches { sketch.update(offset >> scale, change) }
 }
 
 // Returns false, and changes nothing, if the bulk limit refuses a counter.
-pub fn Ladder.try_add(edit self, offset: u64, change: Change) -> Bool {
+pub fn Ladder.try_update(edit self, offset: u64, change: Change) -> Bool {
   require offset <= @span
   claim never panics
   claim result == (old self).keeps_bulk_limit(offset, change)
@@ -97,14 +97,14 @@ pub fn Ladder.try_add(edit self, offset: u64, change: Change) -> Bool {
   }
 
   for scale, sketch in @sketches {
-    if not sketch.can_add(offset >> scale, change) { return false }
+    if not sketch.can_update(offset >> scale, change) { return false }
   }
 
-  if not @exact.try_add(@block_of(offset), change) { return false }
+  if not @exact.try_update(@block_of(offset), change) { return false }
 
   for scale, edit sketch in @sketches {
     prove sketch.keeps_bulk_limit(offset >> scale, change)
-    sketch.add(offset >> scale, change)
+    sketch.update(offset >> scale, change)
   }
 
   true
@@ -260,7 +260,7 @@ pub fn Ladder.find_rank(self, rank: Int) -> Bracket {
 // Finds a rank within an exact block by halving it. A rank that's too low or high goes to one end.
 fn Ladder.search(self, block: Size, rank: Int) -> u64 {
   require block < @exact.blocks()
-  proved require is_sum_of(rank, 65)
+  proved require is_within_counters(rank, 65)
   claim result <= @span and result >> @sketches.size == block
 
   var offset = u64(block) << @sketches.size, count = @exact.count_in(block), remaining = rank
@@ -269,7 +269,7 @@ fn Ladder.search(self, block: Size, rank: Int) -> u64 {
     invariant offset <= @span and offset >> @sketches.size == block
 
     // This stays short of 170 counters, which is where an Int would overflow.
-    invariant is_sum_of(remaining, 65 + @sketches.size - scale)
+    invariant is_within_counters(remaining, 65 + @sketches.size - scale)
 
     middle = offset | (u64(1) << scale)
     if middle > @span { continue }
@@ -290,13 +290,14 @@ fn Ladder.search(self, block: Size, rank: Int) -> u64 {
 // How far out the worst count in a search may be. The way to the true value isn't known, so this
 // turns left and right alternately, which is the way on which errors build up the most.
 fn Ladder.search_margin(self) -> Int {
-  claim result >= 0 and is_sum_of(result, @sketches.size)
+  claim result >= 0 and is_within_counters(result, @sketches.size)
 
   var margin = 0
   for decoy in 0..decoys {
     var below = 0, count: Counter = 0
     for scale, sketch in reverse @sketches {
-      invariant is_sum_of(below, @sketches.size - scale) and is_sum_of(margin, @sketches.size)
+      invariant is_within_counters(below, @sketches.size - scale)
+        and is_within_counters(margin, @sketches.size)
 
       left = left_half(count, sketch.noise(0, decoy))
       margin = max(margin, (below + left).abs())
@@ -314,7 +315,7 @@ fn Ladder.search_margin(self) -> Int {
 
 fn Ladder.count_below(self, offset: u64) -> Int {
   require offset <= @span
-  claim is_sum_of(result, 64)
+  claim is_within_counters(result, 64)
   claim if @starts_block(offset) { result == @exact.counts()[..@block_of(offset)].sum() }
 
   block = @block_of(offset)
@@ -323,20 +324,20 @@ fn Ladder.count_below(self, offset: u64) -> Int {
 }
 
 fn Ladder.noise_below(self, offset: u64, decoy: Size) -> Int {
-  claim is_sum_of(result, 63)
+  claim is_within_counters(result, 63)
 
   @part_below(offset, 0, (sketch, pair) => sketch.noise(pair, decoy))
 }
 
 // How much of the count of the exact block that holds this offset lies below it.
 fn Ladder.part_below(self, offset: u64, whole: Counter, lean: fn(Sketch, u64) -> Lean) -> Int {
-  claim is_sum_of(result, @sketches.size)
+  claim is_within_counters(result, @sketches.size)
 
   var below = 0, count = whole
 
   // Once the offset is the start of the current block, the finer scales have nothing to add.
   for scale in reverse min(offset.trailing_zeros(), @sketches.size)..@sketches.size {
-    invariant is_sum_of(below, @sketches.size - scale)
+    invariant is_within_counters(below, @sketches.size - scale)
 
     // A right half that's past the end is known to be empty.
     if ((offset >> scale) | 1) << scale > @span { continue }
@@ -372,7 +373,7 @@ fn pair_of(offset: u64, scale: HashedScale) -> u64 { offset >> (scale + 1) }
 // The count of a pair's left block, from the sum of the two and their difference.
 fn left_half(count: Counter, lean: Lean) -> Counter {
   // What's left for the right half is no larger than a counter either.
-  claim is_sum_of(count - result, 1)
+  claim is_within_counters(count - result, 1)
 
   (count + lean.amount + Int(lean.odd_goes_left)) >> 1
 }

@@ -5,7 +5,7 @@ type Scales = Int where 0 <= it <= 6
 fn noisy_ladder(span: Span, hashed_scales: Scales, seed: Int) -> Ladder {
   var ladder = Ladder.new(u64(span), Layout { hashed_scales, columns: 2 }, seed)
   var rng = random.new(seed)
-  for _ in 0..200 { ladder.add(u64(rng.between(0, span)), 1) }
+  for _ in 0..200 { ladder.update(u64(rng.between(0, span)), 1) }
   ladder
 }
 
@@ -60,8 +60,8 @@ test "halves that are past the end add no error and no margin" {
   var ladder = Ladder.new(257, Layout { hashed_scales: 6, columns: 8 }, each(0..10))
   for pair in 0..=128 {
     for _ in 0..1 + pair * pair % 17 {
-      ladder.add(u64(2 * pair), 1)
-      ladder.add(u64(2 * pair + 1), 1)
+      ladder.update(u64(2 * pair), 1)
+      ladder.update(u64(2 * pair + 1), 1)
     }
   }
 
@@ -78,10 +78,10 @@ test "each scale has its own key" (seed: Int) {
 test "a change that just one sketch has no room for is refused, and leaves no trace" {
   var ladder = Ladder.new(255, Layout { hashed_scales: 6, columns: 50 }, each(0..3))
   other = u64(1) << each(0..6)
-  expect ladder.try_add(0, 1 << 54) and ladder.try_add(other, -(1 << 54))
+  expect ladder.try_update(0, 1 << 54) and ladder.try_update(other, -(1 << 54))
 
   before = ladder
-  expect not ladder.try_add(0, 1) and not ladder.try_add(other, -1)
+  expect not ladder.try_update(0, 1) and not ladder.try_update(other, -1)
   expect ladder == before
-  expect ladder.try_add(0, -1)
+  expect ladder.try_update(0, -1)
 }

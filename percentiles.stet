@@ -248,7 +248,7 @@ fn Population.update(edit self, value: Int, change: Change) fails OutOfRange {
 
   if not (@settings.lowest <= value <= @settings.highest) { fail OutOfRange { value } }
 
-  @ladder.add(@settings.offset_of(value), change)
+  @ladder.update(@settings.offset_of(value), change)
 }
 
 // Reports that a value has entered this many times, which takes about as long whatever the count.
@@ -285,7 +285,7 @@ fn Population.update_many(edit self, value: Int, count: Int, direction: Directio
   if count < 0 { fail CountError.count_below_zero }
 
   change = Change.of(direction * count) else fail CountError.too_large
-  if not @ladder.try_add(@settings.offset_of(value), change) { fail CountError.too_large }
+  if not @ladder.try_update(@settings.offset_of(value), change) { fail CountError.too_large }
 }
 
 // The population that holds just the updates made since an earlier snapshot. Its counts are net

@@ -45,8 +45,8 @@ pub fn Sketch.is_like(self, other: Sketch) -> Bool {
   @key == other.key and @columns == other.columns
 }
 
-// Whether the bulk limit allows each change that `add` would make.
-pub fn Sketch.can_add(self, block: u64, change: Change) -> Bool {
+// Whether the bulk limit allows each change that `update` would make.
+pub fn Sketch.can_update(self, block: u64, change: Change) -> Bool {
   claim result == @keeps_bulk_limit(block, change)
 
   hash = mix((block / 2) +% @key)
@@ -60,7 +60,7 @@ pub fn Sketch.can_add(self, block: u64, change: Change) -> Bool {
   true
 }
 
-pub fn Sketch.add(edit self, block: u64, change: Change) {
+pub fn Sketch.update(edit self, block: u64, change: Change) {
   claim @is_updated(old self, block, change) and @combination_fits(:minus, old self, change.abs())
 
   hash = mix((block / 2) +% @key)
@@ -78,12 +78,12 @@ pub fn Sketch.add(edit self, block: u64, change: Change) {
       keeps_bulk_limit(@counters[here], signed(hash, row, lean))
     }
 
-    @add_at(place(hash, row, @columns), row, signed(hash, row, lean))
+    @update_at(place(hash, row, @columns), row, signed(hash, row, lean))
   }
 }
 
 // Changes one counter, and its row's total.
-inline fn Sketch.add_at(edit self, at: Size, row: Row, change: Change) {
+inline fn Sketch.update_at(edit self, at: Size, row: Row, change: Change) {
   proved require at < @counters.size and at % rows == row
   claim @is_like(old self)
   claim @counters == (old @counters).with_item_at(at, (old @counters)[at] + change)
@@ -95,7 +95,7 @@ inline fn Sketch.add_at(edit self, at: Size, row: Row, change: Change) {
   // This is quicker than `changed` here, since `growth` needs the same distance from 0.
   if (counter + change).abs() > panic_limit { counter_is_full() }
   @counters[at] = counter + change
-  @totals.add(row, amount)
+  @totals.grow(row, amount)
 
   proof totals_after_change(old @counters, @counters, at)
   proof totals_follow(old @totals, @totals, old @counters, @counters, row, amount)

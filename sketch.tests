@@ -15,16 +15,16 @@ test "a pair that has the sketch to itself is read exactly" (
   rights: u8,
 ) {
   var sketch = Sketch.new(3, key)
-  for _ in 0..Int(lefts) { sketch.add(u64(pair) * 2, 1) }
-  for _ in 0..Int(rights) { sketch.add(u64(pair) * 2 + 1, 1) }
+  for _ in 0..Int(lefts) { sketch.update(u64(pair) * 2, 1) }
+  for _ in 0..Int(rights) { sketch.update(u64(pair) * 2 + 1, 1) }
   expect sketch.lean(u64(pair)).amount == Int(lefts) - Int(rights)
 }
 
 test "a change of any size is the same as that many changes of 1" (key: u64, updates: [(u8, i8)]) {
   var at_once = Sketch.new(2, key), singly = Sketch.new(2, key)
   for (block, change) in updates {
-    at_once.add(block, change)
-    for _ in 0..Int(change).abs() { singly.add(block, Int(change).sign()) }
+    at_once.update(block, change)
+    for _ in 0..Int(change).abs() { singly.update(block, Int(change).sign()) }
   }
 
   expect at_once == singly
@@ -33,7 +33,7 @@ test "a change of any size is the same as that many changes of 1" (key: u64, upd
 test "a few crowded blocks don't disturb the other readings" {
   var sketch = Sketch.new(200, u64(each(0..5)))
   for block in [u64(0), 64, 4096] {
-    for _ in 0..1000 { sketch.add(block, 1) }
+    for _ in 0..1000 { sketch.update(block, 1) }
   }
 
   for pair in [u64(0), 32, 2048] { expect sketch.lean(pair).amount == 1000 }

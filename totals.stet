@@ -30,7 +30,7 @@ pub fn RowTotals.of(counters: [Counter]) -> RowTotals {
 
     spec before = totals
     proof carries_fit(totals, counters[..at])
-    totals.add(at % rows, counter.abs())
+    totals.grow(at % rows, counter.abs())
     proof totals_follow(
       before,
       totals,
@@ -44,10 +44,10 @@ pub fn RowTotals.of(counters: [Counter]) -> RowTotals {
   totals
 }
 
-pub inline fn RowTotals.add(edit self, row: Int, amount: Counter) {
+pub inline fn RowTotals.grow(edit self, row: Int, amount: Counter) {
   require 0 <= row < rows
   proved require @can_carry()
-  claim @is_added(old self, row, amount)
+  claim @is_grown(old self, row, amount)
 
   sum = @remainders[row] + amount
   if 0 <= sum < base {
@@ -74,7 +74,7 @@ pub spec fn RowTotals.are_of(self, counters: [Int]) -> Bool {
 
 pub spec fn RowTotals.can_carry(self) -> Bool { 0 <= @carries < Int.max_value() }
 
-pub spec fn RowTotals.is_added(self, before: RowTotals, row: Int, amount: Int) -> Bool {
+pub spec fn RowTotals.is_grown(self, before: RowTotals, row: Int, amount: Int) -> Bool {
   0 <= row < rows
     and @carries * base + @remainders[row]
       == before.carries * base + before.remainders[row] + amount

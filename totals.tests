@@ -37,8 +37,8 @@ test "a total of 2^62, 2^63 or 2^64 isn't mistaken for 0, and can be crossed bot
 
   var totals = copy full
   counters[row] += 1
-  totals.add(row, -1)
+  totals.grow(row, -1)
   expect totals == RowTotals.of(counters) and totals.any_exceeds(1 << 55)
-  totals.add(row, 1)
+  totals.grow(row, 1)
   expect totals == full
 }

@@ -29,7 +29,7 @@ pub proof fn totals_follow(
   row: Int,
   amount: Int,
 ) {
-  require 0 <= row < rows, was.are_of(before), now.is_added(was, row, amount)
+  require 0 <= row < rows, was.are_of(before), now.is_grown(was, row, amount)
   require every other in 0..rows {
     row_total(after, other) == row_total(before, other) + if other == row { amount } else { 0 }
   }
