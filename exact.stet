@@ -70,21 +70,8 @@ pub fn ExactScales.update(edit self, block: Size, change: Change) {
   claim @combination_fits(:minus, old self, change.abs())
   claim not (old self).would_exceed_panic_limit(block, change)
 
-  before = @levels[0][block]
-  @negative_blocks += Int(before + change < 0) - Int(before < 0)
-
-  var at = block
-  for scale in 0..@levels.size {
-    invariant @levels.size == (old @levels).size and at == ancestor(block, scale)
-    invariant every k in scale..@levels.size { @levels[k] == (old @levels)[k] }
-    invariant every k in 0..scale {
-      is_changed_at((old @levels)[k], @levels[k], ancestor(block, k), change)
-    }
-
-    edit counter = @levels[scale][at]
-    counter = changed(counter, change)
-    at /= 2
-  }
+  @negative_blocks += negatives_gained(@levels[0][block], change)
+  _ = change_scales(edit @levels, block, change, (counter, step) => changed(counter, step))
 }
 
 // Returns false, and changes nothing, if the bulk limit refuses a counter. It checks as it goes,
@@ -100,41 +87,47 @@ pub fn ExactScales.try_update(edit self, block: Size, change: Change) -> Bool {
   }
 
   before = @levels[0][block]
+  done = change_scales(edit @levels, block, change, (counter, step) => {
+    if bulk_limit_allows(counter, step) { counter + step } else { none }
+  })
+
+  if done < @levels.size {
+    // Put back the scales before the one that was refused.
+    _ = change_scales(edit @levels[..done], block, -change, (counter, step) => counter + step)
+    return false
+  }
+
+  @negative_blocks += negatives_gained(before, change)
+  true
+}
+
+// Changes the counter that covers a block at each scale, from the finest up, until one is refused.
+// Returns how many were changed. The caller does the sum, so that it pays only for its own limit.
+inline fn change_scales(
+  edit levels: [List<Counter>],
+  block: Size,
+  change: Change,
+  try_change: fn(Counter, Change) -> Counter?,
+) -> Size {
   var at = block
-  for scale in 0..@levels.size {
-    invariant @levels.size == (old @levels).size and at == ancestor(block, scale)
-    invariant every k in scale..@levels.size { @levels[k] == (old @levels)[k] }
+  for scale in 0..levels.size {
+    invariant at == ancestor(block, scale)
+    invariant every k in scale..levels.size { levels[k] == (old levels)[k] }
     invariant every k in 0..scale {
-      is_changed_at((old @levels)[k], @levels[k], ancestor(block, k), change)
-        and keeps_bulk_limit((old @levels)[k][ancestor(block, k)], change)
+      is_changed_at((old levels)[k], levels[k], ancestor(block, k), change)
     }
 
-    edit counter = @levels[scale][at]
-    if not bulk_limit_allows(counter, change) {
-      at = block
-      for done in 0..scale {
-        invariant @levels.size == (old @levels).size and at == ancestor(block, done)
-        invariant every k in 0..@levels.size {
-          if done <= k < scale {
-            is_changed_at((old @levels)[k], @levels[k], ancestor(block, k), change)
-          } else {
-            @levels[k] == (old @levels)[k]
-          }
-        }
-
-        @levels[done][at] -= change
-        at /= 2
-      }
-
-      return false
-    }
-
-    counter += change
+    edit counter = levels[scale][at]
+    counter = try_change(counter, change) else return scale
     at /= 2
   }
 
-  @negative_blocks += Int(before + change < 0) - Int(before < 0)
-  true
+  levels.size
+}
+
+// 1 if a change takes a block's count below 0, and -1 if it brings it back.
+fn negatives_gained(count: Counter, change: Change) -> Int {
+  Int(count + change < 0) - Int(count < 0)
 }
 
 // Returns none if a counter would exceed the save limit.

@@ -243,12 +243,10 @@ pub fn Population.remove(edit self, value: Int) fails OutOfRange {
 }
 
 fn Population.update(edit self, value: Int, change: Change) fails OutOfRange {
-  claim fails == (value < @settings.lowest or value > @settings.highest)
+  claim succeeds == @settings.covers(value)
   claim if fails { identical(self, old self) } else { @is_updated(old self, value, change) }
 
-  if not (@settings.lowest <= value <= @settings.highest) { fail OutOfRange { value } }
-
-  @ladder.update(@settings.offset_of(value), change)
+  @ladder.update(@settings.checked_offset_of(value), change)
 }
 
 // Reports that a value has entered this many times, which takes about as long whatever the count.
@@ -271,7 +269,7 @@ type Direction = Int where it == -1 or it == 1
 
 fn Population.update_many(edit self, value: Int, count: Int, direction: Direction)
     fails OutOfRange | CountError {
-  spec in_range = (old @settings).lowest <= value <= (old @settings).highest
+  spec in_range = (old @settings).covers(value)
   claim (fails OutOfRange) == not in_range
   claim (fails CountError.count_below_zero) == (in_range and count < 0)
   claim succeeds == (count >= 0 and (old self).keeps_bulk_limit(value, direction * count))
@@ -281,11 +279,11 @@ fn Population.update_many(edit self, value: Int, count: Int, direction: Directio
     @is_updated(old self, value, direction * count)
   }
 
-  if not (@settings.lowest <= value <= @settings.highest) { fail OutOfRange { value } }
+  offset = @settings.checked_offset_of(value)
   if count < 0 { fail CountError.count_below_zero }
 
   change = Change.of(direction * count) else fail CountError.too_large
-  if not @ladder.try_update(@settings.offset_of(value), change) { fail CountError.too_large }
+  if not @ladder.try_update(offset, change) { fail CountError.too_large }
 }
 
 // The population that holds just the updates made since an earlier snapshot. Its counts are net
@@ -514,6 +512,14 @@ fn Settings.offset_of(self, value: Int) -> u64 {
   u64(i128(value) - @lowest)
 }
 
+fn Settings.checked_offset_of(self, value: Int) -> u64 fails OutOfRange {
+  if value < @lowest or value > @highest { fail OutOfRange { value } }
+
+  @offset_of(value)
+}
+
+spec fn Settings.covers(self, value: Int) -> Bool { @lowest <= value <= @highest }
+
 spec fn Population.is_updated(self, before: Population, value: Int, change: Int) -> Bool {
   @settings == before.settings
     and @settings.lowest <= value
@@ -522,18 +528,15 @@ spec fn Population.is_updated(self, before: Population, value: Int, change: Int)
 }
 
 spec fn Population.keeps_bulk_limit(self, value: Int, change: Int) -> Bool {
-  @settings.lowest <= value <= @settings.highest
-    and @ladder.keeps_bulk_limit(@settings.offset_of(value), change)
+  @settings.covers(value) and @ladder.keeps_bulk_limit(@settings.offset_of(value), change)
 }
 
 spec fn Population.would_exceed_panic_limit(self, value: Int, change: Int) -> Bool {
-  @settings.lowest <= value <= @settings.highest
-    and @ladder.would_exceed_panic_limit(@settings.offset_of(value), change)
+  @settings.covers(value) and @ladder.would_exceed_panic_limit(@settings.offset_of(value), change)
 }
 
 spec fn Population.is_in_block(self, value: Int, block: Int) -> Bool {
-  @settings.lowest <= value <= @settings.highest
-    and (value - @settings.lowest) >> @ladder.hashed_scales() == block
+  @settings.covers(value) and (value - @settings.lowest) >> @ladder.hashed_scales() == block
 }
 
 spec fn Settings.saved_bytes(self) -> List<u8> {

@@ -45,14 +45,17 @@ pub fn Sketch.is_like(self, other: Sketch) -> Bool {
   @key == other.key and @columns == other.columns
 }
 
-// Whether the bulk limit allows each change that `update` would make.
+// Whether the bulk limit allows each change that `update` would make. This is a pass of its own, so
+// that a single update doesn't pay for it.
 pub fn Sketch.can_update(self, block: u64, change: Change) -> Bool {
   claim result == @keeps_bulk_limit(block, change)
 
-  hash = mix((block / 2) +% @key)
-  lean = if block % 2 == 0 { change } else { -change }
+  (hash, to_the_left) = @pair_change(block, change)
   for row in 0..rows {
-    if not bulk_limit_allows(@counters[place(hash, row, @columns)], signed(hash, row, lean)) {
+    if not bulk_limit_allows(
+      @counters[place(hash, row, @columns)],
+      signed(hash, row, to_the_left),
+    ) {
       return false
     }
   }
@@ -63,8 +66,7 @@ pub fn Sketch.can_update(self, block: u64, change: Change) -> Bool {
 pub fn Sketch.update(edit self, block: u64, change: Change) {
   claim @is_updated(old self, block, change) and @combination_fits(:minus, old self, change.abs())
 
-  hash = mix((block / 2) +% @key)
-  lean = if block % 2 == 0 { change } else { -change }
+  (hash, to_the_left) = @pair_change(block, change)
   for row in 0..rows {
     invariant @is_like(old self) and every at in 0..@counters.size {
       @counters[at]
@@ -73,14 +75,22 @@ pub fn Sketch.update(edit self, block: u64, change: Change) {
     }
 
     spec here = place(hash, row, @columns)
-    prove change * weight(@key, @columns, block, here) == signed(hash, row, lean)
+    prove change * weight(@key, @columns, block, here) == signed(hash, row, to_the_left)
     prove if (old self).keeps_bulk_limit(block, change) {
-      keeps_bulk_limit(@counters[here], signed(hash, row, lean))
+      keeps_bulk_limit(@counters[here], signed(hash, row, to_the_left))
     }
 
-    @update_at(place(hash, row, @columns), row, signed(hash, row, lean))
+    @update_at(place(hash, row, @columns), row, signed(hash, row, to_the_left))
   }
 }
+
+// A change to a block, as its pair sees it: the pair's hash, and how far the pair moves to the
+// left.
+inline fn Sketch.pair_change(self, block: u64, change: Change) -> (u64, Change) {
+  (@hash_of(block / 2), if block % 2 == 0 { change } else { -change })
+}
+
+fn Sketch.hash_of(self, pair: u64) -> u64 { mix(pair +% @key) }
 
 // Changes one counter, and its row's total.
 inline fn Sketch.update_at(edit self, at: Size, row: Row, change: Change) {
@@ -165,7 +175,7 @@ pub data Lean {
 
 // Estimates how far a pair leans.
 pub fn Sketch.lean(self, pair: u64) -> Lean {
-  hash = mix(pair +% @key)
+  hash = @hash_of(pair)
   Lean { amount: median(@read(hash)), odd_goes_left: coin(hash) }
 }
 
@@ -175,7 +185,7 @@ pub fn Sketch.lean(self, pair: u64) -> Lean {
 // With few columns, two pairs often cancel in most of the rows. Both are then misread, and yet no
 // decoy's median can show it. So a narrow sketch gives the decoy's worst row instead.
 pub fn Sketch.noise(self, pair: u64, decoy: Size) -> Lean {
-  hash = mix(mix(pair +% @key) +% u64(decoy))
+  hash = mix(@hash_of(pair) +% u64(decoy))
   readings = @read(hash)
   amount = if @columns < narrow_below { farthest_from_zero(readings) } else { median(readings) }
   Lean { amount, odd_goes_left: coin(hash) }

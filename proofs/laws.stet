@@ -16,8 +16,12 @@ spec fn Update.change(self) -> Change {
   if @is_insertion { 1 } else { -1 }
 }
 
+spec fn Settings.covers_all(self, updates: [Update]) -> Bool {
+  every update in updates { @covers(update.value) }
+}
+
 fn Population.apply(edit self, update: Update) {
-  claim fails == (update.value < @settings.lowest or update.value > @settings.highest)
+  claim succeeds == @settings.covers(update.value)
   claim if succeeds { @is_updated(old self, update.value, update.change()) }
 
   if update.is_insertion { @insert(update.value) } else { @remove(update.value) }
@@ -61,10 +65,10 @@ fn a_count_repeats_the_update(population: Population, update: Update, count: Int
 
 // A count of 0 always succeeds and changes nothing, if its value is in range.
 fn a_count_of_zero_does_nothing(edit population: Population, update: Update) {
-  claim succeeds == (population.settings.lowest <= update.value <= population.settings.highest)
+  claim succeeds == population.settings.covers(update.value)
   claim identical(population, old population)
 
-  proof if population.settings.lowest <= update.value <= population.settings.highest {
+  proof if population.settings.covers(update.value) {
     ladder_keeps_bulk_limit(population.ladder, population.settings.offset_of(update.value), 0)
   }
 
@@ -75,9 +79,9 @@ fn a_count_of_zero_does_nothing(edit population: Population, update: Update) {
 // Whatever can be saved has room for any count up to 2^54.
 fn ordinary_counts_are_accepted(edit population: Population, update: Update, count: Int) {
   proved require population.ladder.fits(1 << 54) and 0 <= count <= 1 << 54
-  claim succeeds == (population.settings.lowest <= update.value <= population.settings.highest)
+  claim succeeds == population.settings.covers(update.value)
 
-  proof if population.settings.lowest <= update.value <= population.settings.highest {
+  proof if population.settings.covers(update.value) {
     ladder_keeps_bulk_limit(
       population.ladder,
       population.settings.offset_of(update.value),
@@ -127,9 +131,7 @@ fn order_does_not_matter(edit one: Population, edit other: Population, a: Update
 // A snapshot can be subtracted after any updates, and that gives just what a new population with
 // the same settings would hold after them.
 fn subtraction_leaves_later_updates(snapshot: Population, updates: [Update]) -> Bool {
-  claim succeeds == every update in updates {
-    snapshot.settings.lowest <= update.value <= snapshot.settings.highest
-  }
+  claim succeeds == snapshot.settings.covers_all(updates)
 
   claim if succeeds { result }
 
@@ -152,9 +154,7 @@ fn subtraction_leaves_later_updates(snapshot: Population, updates: [Update]) -> 
 // Since the order of updates doesn't matter, neither does how they're split or how the parts are
 // added up.
 fn addition_makes_the_updates(first: Population, updates: [Update]) -> Bool {
-  claim succeeds == every update in updates {
-    first.settings.lowest <= update.value <= first.settings.highest
-  }
+  claim succeeds == first.settings.covers_all(updates)
 
   claim if succeeds { result }
 
@@ -233,11 +233,10 @@ spec fn true_count(updates: [Update], low: Int, high: Int) -> Int {
 // Whether the exact blocks hold just these updates.
 spec fn Population.holds(self, updates: [Update]) -> Bool {
   step = 1 << @ladder.hashed_scales()
-  (every update in updates { @settings.lowest <= update.value <= @settings.highest })
-    and every blocks in 0..=@ladder.exact.counts().size {
-      @ladder.exact.counts()[..blocks].sum()
-        == true_count(updates, @settings.lowest, @settings.lowest + blocks * step - 1)
-    }
+  @settings.covers_all(updates) and every blocks in 0..=@ladder.exact.counts().size {
+    @ladder.exact.counts()[..blocks].sum()
+      == true_count(updates, @settings.lowest, @settings.lowest + blocks * step - 1)
+  }
 }
 
 // What `holds` says of the blocks that come before the value `end`.
@@ -294,7 +293,7 @@ proof fn counts_subtract(
   start: Int,
   end: Int,
 ) {
-  require every update in updates { settings.lowest <= update.value <= settings.highest }
+  require settings.covers_all(updates)
   require start == max(low, settings.lowest), low <= high, start <= end
   require end == high + 1 or (end > settings.highest and high >= settings.highest)
   claim true_count(updates, low, high)
@@ -352,7 +351,7 @@ fn replay(settings: Settings, updates: [Update]) -> Population {
   claim if succeeds {
     result.settings == settings
       and result.ladder.holds(steps_of(settings, updates))
-      and every update in updates { settings.lowest <= update.value <= settings.highest }
+      and settings.covers_all(updates)
   }
 
   var population = Population.new(settings)
@@ -373,7 +372,7 @@ fn replay(settings: Settings, updates: [Update]) -> Population {
 }
 
 proof fn steps_count_alike(settings: Settings, updates: [Update]) {
-  require every update in updates { settings.lowest <= update.value <= settings.highest }
+  require settings.covers_all(updates)
 
   spec steps = steps_of(settings, updates)
   claim steps.sum(step => step.change) == true_count(updates, Int.min_value(), Int.max_value())
