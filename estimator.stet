@@ -15,6 +15,20 @@ const decoys = 99
 
 type HashedScale = Int where 0 <= it < 63
 
+// How far the halving of an exact block has got.
+data Descent {
+  // How much of the exact block's count lies below the current block.
+  below: Int,
+  // The count of the current block.
+  count: Counter,
+}
+
+// The one step that every question repeats: the left and right halves of the current block.
+inline fn Descent.halves(self, lean: Lean) -> (Descent, Descent) {
+  left = left_half(@count, lean)
+  (Descent { below: @below, count: left }, Descent { below: @below + left, count: @count - left })
+}
+
 // Whether the counters prove that some offset's count is negative. If none is, each offset adds its
 // count to one counter of a row, with some sign, so no row can add up to more than the size.
 pub fn Ladder.shows_negative_count(self) -> Bool {
@@ -89,27 +103,22 @@ pub fn Ladder.find_rank(self, rank: Int) -> Bracket {
 // Finds a rank within an exact block by halving it. A rank that's too low or high goes to one end.
 fn Ladder.search(self, block: Size, rank: Int) -> u64 {
   require block < @exact.blocks()
-  proved require is_within_counters(rank, 65)
   claim result <= @span and result >> @sketches.size == block
 
-  var offset = u64(block) << @sketches.size, count = @exact.count_in(block), remaining = rank
+  var offset = u64(block) << @sketches.size
+  var here = Descent { below: 0, count: @exact.count_in(block) }
   for scale in reverse 0..@sketches.size {
     // The search never leaves its exact block.
     invariant offset <= @span and offset >> @sketches.size == block
+    invariant is_within_counters(here.below, @sketches.size - scale)
 
-    // This stays short of 170 counters, which is where an Int would overflow.
-    invariant is_within_counters(remaining, 65 + @sketches.size - scale)
-
-    middle = offset | (u64(1) << scale)
-    if middle > @span { continue }
-
-    left = left_half(count, @sketches[scale].lean(pair_of(offset, scale)))
-    if remaining <= left {
-      count = left
+    middle = @right_half_start(offset, scale) else continue
+    (left, right) = here.halves(@sketches[scale].lean(pair_of(offset, scale)))
+    if rank <= right.below {
+      here = left
     } else {
+      here = right
       offset = middle
-      count -= left
-      remaining -= left
     }
   }
 
@@ -123,19 +132,14 @@ fn Ladder.search_margin(self) -> Int {
 
   var margin = 0
   for decoy in 0..decoys {
-    var below = 0, count: Counter = 0
+    var here = Descent { below: 0, count: 0 }
     for scale, sketch in reverse @sketches {
-      invariant is_within_counters(below, @sketches.size - scale)
-        and is_within_counters(margin, @sketches.size)
+      invariant is_within_counters(here.below, @sketches.size - scale)
+      invariant is_within_counters(margin, @sketches.size)
 
-      left = left_half(count, sketch.noise(0, decoy))
-      margin = max(margin, (below + left).abs())
-      if scale % 2 == 0 {
-        count = left
-      } else {
-        below += left
-        count -= left
-      }
+      (left, right) = here.halves(sketch.noise(0, decoy))
+      margin = max(margin, right.below.abs())
+      here = if scale % 2 == 0 { left } else { right }
     }
   }
 
@@ -162,25 +166,26 @@ fn Ladder.noise_below(self, offset: u64, decoy: Size) -> Int {
 fn Ladder.part_below(self, offset: u64, whole: Counter, lean: fn(Sketch, u64) -> Lean) -> Int {
   claim is_within_counters(result, @sketches.size)
 
-  var below = 0, count = whole
+  var here = Descent { below: 0, count: whole }
 
   // Once the offset is the start of the current block, the finer scales have nothing to add.
   for scale in reverse min(offset.trailing_zeros(), @sketches.size)..@sketches.size {
-    invariant is_within_counters(below, @sketches.size - scale)
+    invariant is_within_counters(here.below, @sketches.size - scale)
 
-    // A right half that's past the end is known to be empty.
-    if ((offset >> scale) | 1) << scale > @span { continue }
+    if @right_half_start(offset, scale) is none { continue }
 
-    left = left_half(count, lean(@sketches[scale], pair_of(offset, scale)))
-    if (offset >> scale) & 1 == 0 {
-      count = left
-    } else {
-      below += left
-      count -= left
-    }
+    (left, right) = here.halves(lean(@sketches[scale], pair_of(offset, scale)))
+    here = if (offset >> scale) & 1 == 0 { left } else { right }
   }
 
-  below
+  here.below
+}
+
+// Where the right half starts, of the pair that holds this offset. Returns none if that's past the
+// end. The half is then known to be empty, so there's nothing to estimate.
+inline fn Ladder.right_half_start(self, offset: u64, scale: HashedScale) -> u64? {
+  start = ((offset >> scale) | 1) << scale
+  if start <= @span { start } else { none }
 }
 
 fn Ladder.starts_block(self, offset: u64) -> Bool {

@@ -12,13 +12,16 @@ import ./counters {
 }
 import ./encoding { counters_bytes, put_counters, read_counters }
 
+// There are at most 2^56 blocks, as in any list, and 56 halvings take that down to one.
+const most_scales = 57
+
 pub type ExactScales {
   // The finest scale is first, and the last has a single counter.
   levels: List<List<Counter>>,
   // How many blocks have had more removals than insertions.
   pub readonly negative_blocks: Size = 0,
 }
-  claim 1 <= @levels.size <= 57 and @levels[@levels.size - 1].size == 1
+  claim 1 <= @levels.size <= most_scales and @levels[@levels.size - 1].size == 1
   claim is_stacked(@levels)
   claim @negative_blocks == @levels[0].count(count => count < 0)
 
@@ -30,7 +33,7 @@ pub fn ExactScales.new(blocks: Size) -> ExactScales {
 
   var levels: List<List<Counter>> = [List.filled(blocks, 0)], size = blocks
   while size > 1 {
-    invariant levels.size <= 57 and size <= 1 << (57 - levels.size)
+    invariant levels.size <= most_scales and size <= 1 << (most_scales - levels.size)
     invariant every level in levels {
       every count in level { count == 0 }
     }
@@ -45,7 +48,7 @@ pub fn ExactScales.new(blocks: Size) -> ExactScales {
 pub fn ExactScales.blocks(self) -> Size { @levels[0].size }
 
 pub fn ExactScales.counter_count(self) -> Int {
-  claim result == counters_for(@counts().size) and 0 <= result <= 57 << 56
+  claim result == counters_for(@counts().size) and 0 <= result <= most_scales << 56
 
   proof sizes_add_up(@levels, 0)
   @levels.sum(level => level.size)
@@ -187,7 +190,7 @@ pub fn ExactScales.load(edit input: Cursor, blocks: Size) -> ExactScales? {
 
   var levels: List<List<Counter>> = [try read_counters(edit input, blocks)], size = blocks
   while size > 1 {
-    invariant 1 <= levels.size <= 57 and 1 <= size <= 1 << (57 - levels.size)
+    invariant 1 <= levels.size <= most_scales and 1 <= size <= 1 << (most_scales - levels.size)
     invariant size == levels[levels.size - 1].size
     invariant levels[0].size == blocks and old input.rest == counters_bytes(levels[0]) + input.rest
     invariant every saved: ExactScales {
