@@ -92,6 +92,19 @@ proof fn sums_subtract(later: [Int], earlier: [Int], difference: [Int]) {
   claim difference.sum() == later.sum() - earlier.sum()
 }
 
+// The first few exact blocks hold just the steps that fall in them.
+pub proof fn first_blocks_are_held(ladder: Ladder, steps: [Step], blocks: Int) {
+  require ladder.holds(steps), 0 <= blocks <= ladder.exact.counts().size
+  claim ladder.exact.counts()[..blocks].sum()
+    == steps.sum(step => if step.offset >> ladder.hashed_scales() < blocks {
+      step.change
+    } else {
+      0
+    })
+
+  if blocks > 0 { first_blocks_are_held(ladder, steps, blocks - 1) }
+}
+
 pub proof fn sound_ladders_pass(ladder: Ladder, steps: [Step]) {
   require ladder.holds(steps), is_sound(steps)
   claim every count in ladder.exact.counts() { count >= 0 }

@@ -5,8 +5,8 @@ part of percentiles
 
 import ../exact { counts_determine_scales }
 import ../ladder {
-  difference_is_held, ladder_keeps_bulk_limit, sum_fits, sound_ladders_pass, bulk_update_fits,
-  update_is_held,
+  difference_is_held, first_blocks_are_held, ladder_keeps_bulk_limit, sum_fits, sound_ladders_pass,
+  bulk_update_fits, update_is_held,
 }
 import ../sketch { Step, count_of, undone }
 
@@ -230,21 +230,19 @@ spec fn true_count(updates: [Update], low: Int, high: Int) -> Int {
   })
 }
 
-// Whether the exact blocks hold just these updates.
+// Whether every counter holds just these updates.
 spec fn Population.holds(self, updates: [Update]) -> Bool {
-  step = 1 << @ladder.hashed_scales()
-  @settings.covers_all(updates) and every blocks in 0..=@ladder.exact.counts().size {
-    @ladder.exact.counts()[..blocks].sum()
-      == true_count(updates, @settings.lowest, @settings.lowest + blocks * step - 1)
-  }
+  @settings.covers_all(updates) and @ladder.holds(steps_of(@settings, updates))
 }
 
-// What `holds` says of the blocks that come before the value `end`.
+// The exact blocks that come before the value `end` add up to the true count.
 proof fn holds_at(population: Population, updates: [Update], blocks: Int, end: Int) {
   require population.holds(updates), 0 <= blocks <= population.ladder.exact.counts().size
   require end == population.settings.lowest + blocks * (1 << population.ladder.hashed_scales())
   claim population.ladder.exact.counts()[..blocks].sum()
     == true_count(updates, population.settings.lowest, end - 1)
+
+  first_blocks_are_held(population.ladder, steps_of(population.settings, updates), blocks)
 }
 
 fn population_after(settings: Settings, updates: [Update]) -> Population {
@@ -254,7 +252,14 @@ fn population_after(settings: Settings, updates: [Update]) -> Population {
   for done, update in updates {
     invariant population.settings == settings and population.holds(updates[..done])
 
+    spec before = population.ladder
     population.apply(update)
+    proof update_is_held(
+      before,
+      population.ladder,
+      steps_of(settings, updates[..done]),
+      update.step(settings),
+    )
   }
 
   population
@@ -346,31 +351,6 @@ spec fn Update.step(self, settings: Settings) -> Step {
   Step { offset: u64(max(@value - settings.lowest, 0)), change: @change() }
 }
 
-// Like `population_after`, with a claim about the hashed scales too.
-fn replay(settings: Settings, updates: [Update]) -> Population {
-  claim if succeeds {
-    result.settings == settings
-      and result.ladder.holds(steps_of(settings, updates))
-      and settings.covers_all(updates)
-  }
-
-  var population = Population.new(settings)
-  for done, update in updates {
-    invariant population.ladder.holds(steps_of(settings, updates[..done]))
-
-    spec before = population.ladder
-    population.apply(update)
-    proof update_is_held(
-      before,
-      population.ladder,
-      steps_of(settings, updates[..done]),
-      update.step(settings),
-    )
-  }
-
-  population
-}
-
 proof fn steps_count_alike(settings: Settings, updates: [Update]) {
   require settings.covers_all(updates)
 
@@ -389,7 +369,7 @@ fn sound_populations_are_answered(settings: Settings, updates: [Update], percent
   proved require true_count(updates, Int.min_value(), Int.max_value()) > 0
   claim if succeeds { result }
 
-  population = replay(settings, updates)
+  population = population_after(settings, updates)
   proof steps_count_alike(settings, updates)
   proof sound_ladders_pass(population.ladder, steps_of(settings, updates))
   _ = population.percentile(percent) catch _ { return false }
@@ -411,8 +391,8 @@ fn sound_differences_are_answered(
     > true_count(second, Int.min_value(), Int.max_value())
   claim if succeeds { result }
 
-  larger = replay(settings, first)
-  smaller = replay(settings, second)
+  larger = population_after(settings, first)
+  smaller = population_after(settings, second)
   difference = larger.minus(smaller)
   proof {
     steps_count_alike(settings, first)
