@@ -7,7 +7,7 @@ pub module
 must only panic explicitly
 must terminate
 
-part proofs/laws
+part proofs/laws, proofs/percentiles
 
 import cursor { Cursor }
 import leb128

@@ -1,4 +1,5 @@
-// Lemmas for the proofs in encoding.stet.
+// Lemmas about the encoding. The public ones bound the size of what's saved, and the rest are for
+// the readers in encoding.stet.
 
 part of encoding
 

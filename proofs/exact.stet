@@ -1,4 +1,5 @@
-// Lemmas for the proofs in exact.stet.
+// Lemmas about exact scales. The private ones are for exact.stet, and the public ones for the
+// proofs about ladders and populations.
 
 part of exact
 

@@ -1,9 +1,11 @@
-// Lemmas for the proofs in ladder.stet.
+// Lemmas about ladders. The first is for `Ladder.counter_count`, and the last two are for the size
+// of what `Population.save` gives. The rest are for the laws in proofs/laws.stet, and are here
+// because they read a ladder's private fields.
 
 part of ladder
 
 import ../exact {
-  counters_for, summed_scales_fit, scales_are_compact, scales_keep_bulk_limit, changed_scales_fit,
+  changed_scales_fit, counters_for, scales_are_compact, scales_keep_bulk_limit, summed_scales_fit,
 }
 import ../sketch {
   Step, is_sound, larger_factors_weigh_more, sketch_holds_difference, sketch_holds_update,

@@ -1,14 +1,10 @@
-// Rules about several calls. Each is a function that makes those calls, and that nothing else
-// calls.
+// What's promised about several calls. Each law is a function that makes those calls, and that
+// nothing else calls. Its `claim` lines are the promise, and `result` is what it returns.
+//
+// Their helpers and lemmas are in proofs/percentiles.stet. There, `apply` is `insert` or `remove`,
+// `apply_many` takes a count too, and `population_after` applies updates to a new population.
 
 part of percentiles
-
-import ../exact { counts_determine_scales }
-import ../ladder {
-  difference_is_held, first_blocks_are_held, ladder_keeps_bulk_limit, sum_fits, sound_ladders_pass,
-  bulk_update_fits, update_is_held,
-}
-import ../sketch { Step, count_of, undone }
 
 data Update { value: Int, is_insertion: Bool }
 
@@ -16,31 +12,38 @@ spec fn Update.change(self) -> Change {
   if @is_insertion { 1 } else { -1 }
 }
 
+// The insertions less the removals, of the values from low to high.
+spec fn true_count(updates: [Update], low: Int, high: Int) -> Int {
+  updates.sum(update => {
+    if update.value < low or update.value > high { 0 } else if update.is_insertion { 1 } else { -1 }
+  })
+}
+
 spec fn Settings.covers_all(self, updates: [Update]) -> Bool {
   every update in updates { @covers(update.value) }
 }
 
-fn Population.apply(edit self, update: Update) {
-  claim succeeds == @settings.covers(update.value)
-  claim if succeeds { @is_updated(old self, update.value, update.change()) }
+// ---- Updates ----
 
-  if update.is_insertion { @insert(update.value) } else { @remove(update.value) }
+// An insertion and a removal of the same value cancel, whichever is first.
+fn leaves_no_trace(edit population: Population, update: Update) {
+  claim identical(population, old population)
+
+  population.apply(update)
+  population.apply(Update { ..update, is_insertion: not update.is_insertion })
+  proof counts_determine_scales(population.ladder.exact, (old population).ladder.exact)
 }
 
-fn Population.apply_many(edit self, update: Update, count: Int) {
-  claim succeeds
-    == (count >= 0 and (old self).keeps_bulk_limit(update.value, update.change() * count))
-  claim if fails {
-    identical(self, old self)
-  } else {
-    @is_updated(old self, update.value, update.change() * count)
-  }
+// Two updates can be swapped, and any order can be reached from any other by such swaps.
+fn order_does_not_matter(edit one: Population, edit other: Population, a: Update, b: Update) {
+  proved require identical(one, other)
+  claim if succeeds { identical(one, other) }
 
-  if update.is_insertion {
-    @insert_many(update.value, count)
-  } else {
-    @remove_many(update.value, count)
-  }
+  one.apply(a)
+  one.apply(b)
+  other.apply(b)
+  other.apply(a)
+  proof counts_determine_scales(one.ladder.exact, other.ladder.exact)
 }
 
 // An update with a count gives the same population as making it that many times.
@@ -107,162 +110,15 @@ fn counts_leave_room(edit population: Population, update: Update, count: Int, li
   )
 }
 
-// An insertion and a removal of the same value cancel, whichever is first.
-fn leaves_no_trace(edit population: Population, update: Update) {
-  claim identical(population, old population)
+// ---- Answers ----
 
-  population.apply(update)
-  population.apply(Update { ..update, is_insertion: not update.is_insertion })
-  proof counts_determine_scales(population.ladder.exact, (old population).ladder.exact)
-}
-
-// Two updates can be swapped, and any order can be reached from any other by such swaps.
-fn order_does_not_matter(edit one: Population, edit other: Population, a: Update, b: Update) {
-  proved require identical(one, other)
-  claim if succeeds { identical(one, other) }
-
-  one.apply(a)
-  one.apply(b)
-  other.apply(b)
-  other.apply(a)
-  proof counts_determine_scales(one.ladder.exact, other.ladder.exact)
-}
-
-// A snapshot can be subtracted after any updates, and that gives just what a new population with
-// the same settings would hold after them.
-fn subtraction_leaves_later_updates(snapshot: Population, updates: [Update]) -> Bool {
-  claim succeeds == snapshot.settings.covers_all(updates)
-
-  claim if succeeds { result }
-
-  var later = copy snapshot, fresh = Population.new(snapshot.settings)
-  for done, update in updates {
-    invariant later.settings == snapshot.settings and fresh.settings == snapshot.settings
-    invariant fresh.ladder.is_combination(later.ladder, :minus, snapshot.ladder)
-    invariant later.ladder.combination_fits(:minus, snapshot.ladder, done)
-
-    later.apply(update)
-    fresh.apply(update)
+// The size is the insertions less the removals.
+fn size_is_true(settings: Settings, updates: [Update]) -> Int {
+  claim if succeeds {
+    result == true_count(updates, Int.min_value(), Int.max_value())
   }
 
-  difference = later.minus(snapshot)
-  proof counts_determine_scales(difference.ladder.exact, fresh.ladder.exact)
-  difference == fresh
-}
-
-// Adding a population is the same as making its updates, unless they'd leave a counter too large.
-// Since the order of updates doesn't matter, neither does how they're split or how the parts are
-// added up.
-fn addition_makes_the_updates(first: Population, updates: [Update]) -> Bool {
-  claim succeeds == first.settings.covers_all(updates)
-
-  claim if succeeds { result }
-
-  var whole = copy first, second = Population.new(first.settings)
-  for update in updates {
-    invariant whole.settings == first.settings and second.settings == first.settings
-    invariant whole.ladder.is_combination(first.ladder, :plus, second.ladder)
-
-    whole.apply(update)
-    second.apply(update)
-  }
-
-  proof sum_fits(first.ladder, second.ladder, whole.ladder, 1 << 54)
-  sum = first.plus(second) catch reason {
-    return reason is :too_large and whole.ladder.exceeds_save_limit()
-  }
-
-  proof counts_determine_scales(sum.ladder.exact, whole.ladder.exact)
-  sum == whole
-}
-
-// Whatever is saved loads as an equal population, if the limit allows it.
-fn saved_populations_load(population: Population, limit_bytes: Int) -> Bool {
-  claim succeeds == (population.ladder.fits(1 << 54) and population.bytes_used() <= limit_bytes)
-  claim if succeeds { result }
-
-  Population.load(population.save(), limit_bytes) == population
-}
-
-// Nothing loads but the very bytes that saving the result gives.
-fn loaded_populations_save_the_same(bytes: [u8], limit_bytes: Int) -> Bool {
-  claim succeeds and result
-
-  loaded = Population.load(bytes, limit_bytes) catch _ { return true }
-  saved = loaded.save()
-  proof envelope.contents_determine_bytes(saved, bytes)
-  saved == bytes
-}
-
-// One changed byte is always caught, wherever it is and whatever the limit.
-fn a_changed_byte_is_damage(population: Population, at: Size, byte: u8, limit_bytes: Int) -> Bool {
-  claim if succeeds { result }
-
-  var bytes = population.save()
-  if at >= bytes.size or bytes[at] == byte { return true }
-
-  proof envelope.change_is_caught(bytes, at, byte)
-  bytes[at] = byte
-  _ = Population.load(bytes, limit_bytes) catch reason { return reason is :damaged }
-  false
-}
-
-// A population is called empty just when it's equal to a new one with the same settings.
-fn empty_means_new(population: Population, percent: Percent) -> Bool {
-  claim succeeds and result
-
-  fresh = Population.new(population.settings)
-  proof if population.ladder.is_blank() {
-    counts_determine_scales(population.ladder.exact, fresh.ladder.exact)
-  }
-
-  _ = population.percentile(percent) catch reason {
-    return (reason is :empty) == (population == fresh)
-  }
-
-  population != fresh
-}
-
-// The insertions less the removals, of the values from low to high.
-spec fn true_count(updates: [Update], low: Int, high: Int) -> Int {
-  updates.sum(update => {
-    if update.value < low or update.value > high { 0 } else if update.is_insertion { 1 } else { -1 }
-  })
-}
-
-// Whether every counter holds just these updates.
-spec fn Population.holds(self, updates: [Update]) -> Bool {
-  @settings.covers_all(updates) and @ladder.holds(steps_of(@settings, updates))
-}
-
-// The exact blocks that come before the value `end` add up to the true count.
-proof fn holds_at(population: Population, updates: [Update], blocks: Int, end: Int) {
-  require population.holds(updates), 0 <= blocks <= population.ladder.exact.counts().size
-  require end == population.settings.lowest + blocks * (1 << population.ladder.hashed_scales())
-  claim population.ladder.exact.counts()[..blocks].sum()
-    == true_count(updates, population.settings.lowest, end - 1)
-
-  first_blocks_are_held(population.ladder, steps_of(population.settings, updates), blocks)
-}
-
-fn population_after(settings: Settings, updates: [Update]) -> Population {
-  claim if succeeds { result.settings == settings and result.holds(updates) }
-
-  var population = Population.new(settings)
-  for done, update in updates {
-    invariant population.settings == settings and population.holds(updates[..done])
-
-    spec before = population.ladder
-    population.apply(update)
-    proof update_is_held(
-      before,
-      population.ladder,
-      steps_of(settings, updates[..done]),
-      update.step(settings),
-    )
-  }
-
-  population
+  population_after(settings, updates).size()
 }
 
 // A count that says it's exact is right, whatever updates came before.
@@ -275,35 +131,10 @@ fn exact_counts_are_true(settings: Settings, updates: [Update], low: Int, high: 
       and low <= settings.highest
       and high >= settings.lowest
       and estimate.is_exact {
-    first = settings.offset_of(max(low, settings.lowest))
-    last = settings.offset_of(min(high, settings.highest))
-    scales = population.ladder.hashed_scales()
-    start = settings.lowest + (first >> scales) * (1 << scales)
-    end = settings.lowest + ((last >> scales) + 1) * (1 << scales)
-    prove start == max(low, settings.lowest)
-    holds_at(population, updates, first >> scales, start)
-    holds_at(population, updates, (last >> scales) + 1, end)
-    counts_subtract(updates, settings, low, high, start, end)
+    whole_blocks_are_true(population, updates, low, high)
   }
 
   estimate
-}
-
-// The range from low to high has the same values in it as the one from start to just before end.
-proof fn counts_subtract(
-  updates: [Update],
-  settings: Settings,
-  low: Int,
-  high: Int,
-  start: Int,
-  end: Int,
-) {
-  require settings.covers_all(updates)
-  require start == max(low, settings.lowest), low <= high, start <= end
-  require end == high + 1 or (end > settings.highest and high >= settings.highest)
-  claim true_count(updates, low, high)
-    == true_count(updates, settings.lowest, end - 1)
-      - true_count(updates, settings.lowest, start - 1)
 }
 
 // A percentile that says it's exact is the value at which the count reaches the percentile's rank.
@@ -332,35 +163,6 @@ fn exact_percentiles_are_true(
   }
 
   found
-}
-
-fn size_is_true(settings: Settings, updates: [Update]) -> Int {
-  claim if succeeds {
-    result == true_count(updates, Int.min_value(), Int.max_value())
-  }
-
-  population_after(settings, updates).size()
-}
-
-// The updates, as the ladder sees them.
-spec fn steps_of(settings: Settings, updates: [Update]) -> [Step] {
-  updates.map(update => update.step(settings))
-}
-
-spec fn Update.step(self, settings: Settings) -> Step {
-  Step { offset: u64(max(@value - settings.lowest, 0)), change: @change() }
-}
-
-proof fn steps_count_alike(settings: Settings, updates: [Update]) {
-  require settings.covers_all(updates)
-
-  spec steps = steps_of(settings, updates)
-  claim steps.sum(step => step.change) == true_count(updates, Int.min_value(), Int.max_value())
-  claim every offset: u64 {
-    value = settings.lowest + offset
-    count_of(steps, offset)
-      == if value > settings.highest { 0 } else { true_count(updates, value, value) }
-  }
 }
 
 // A population that has some values, and no negative count, always has a percentile.
@@ -394,19 +196,104 @@ fn sound_differences_are_answered(
   larger = population_after(settings, first)
   smaller = population_after(settings, second)
   difference = larger.minus(smaller)
-  proof {
-    steps_count_alike(settings, first)
-    steps_count_alike(settings, second)
-    kept = steps_of(settings, first)
-    taken = steps_of(settings, second)
-    difference_is_held(larger.ladder, smaller.ladder, difference.ladder, kept, taken)
-    prove every offset: u64 {
-      count_of(kept + undone(taken), offset) == count_of(kept, offset) - count_of(taken, offset)
-    }
-
-    sound_ladders_pass(difference.ladder, kept + undone(taken))
-  }
-
+  proof sound_differences_pass(larger, smaller, difference, first, second)
   _ = difference.percentile(percent) catch _ { return false }
   true
+}
+
+// A population is called empty just when it's equal to a new one with the same settings.
+fn empty_means_new(population: Population, percent: Percent) -> Bool {
+  claim succeeds and result
+
+  fresh = Population.new(population.settings)
+  proof if population.ladder.is_blank() {
+    counts_determine_scales(population.ladder.exact, fresh.ladder.exact)
+  }
+
+  _ = population.percentile(percent) catch reason {
+    return (reason is :empty) == (population == fresh)
+  }
+
+  population != fresh
+}
+
+// ---- Subtracting and adding ----
+
+// A snapshot can be subtracted after any updates, and that gives just what a new population with
+// the same settings would hold after them.
+fn subtraction_leaves_later_updates(snapshot: Population, updates: [Update]) -> Bool {
+  claim succeeds == snapshot.settings.covers_all(updates)
+  claim if succeeds { result }
+
+  var later = copy snapshot, fresh = Population.new(snapshot.settings)
+  for done, update in updates {
+    invariant later.settings == snapshot.settings and fresh.settings == snapshot.settings
+    invariant fresh.ladder.is_combination(later.ladder, :minus, snapshot.ladder)
+    invariant later.ladder.combination_fits(:minus, snapshot.ladder, done)
+
+    later.apply(update)
+    fresh.apply(update)
+  }
+
+  difference = later.minus(snapshot)
+  proof counts_determine_scales(difference.ladder.exact, fresh.ladder.exact)
+  difference == fresh
+}
+
+// Adding a population is the same as making its updates, unless they'd leave a counter too large.
+// Since the order of updates doesn't matter, neither does how they're split or how the parts are
+// added up.
+fn addition_makes_the_updates(first: Population, updates: [Update]) -> Bool {
+  claim succeeds == first.settings.covers_all(updates)
+  claim if succeeds { result }
+
+  var whole = copy first, second = Population.new(first.settings)
+  for update in updates {
+    invariant whole.settings == first.settings and second.settings == first.settings
+    invariant whole.ladder.is_combination(first.ladder, :plus, second.ladder)
+
+    whole.apply(update)
+    second.apply(update)
+  }
+
+  proof sum_fits(first.ladder, second.ladder, whole.ladder, 1 << 54)
+  sum = first.plus(second) catch reason {
+    return reason is :too_large and whole.ladder.exceeds_save_limit()
+  }
+
+  proof counts_determine_scales(sum.ladder.exact, whole.ladder.exact)
+  sum == whole
+}
+
+// ---- Saving and loading ----
+
+// Whatever is saved loads as an equal population, if the limit allows it.
+fn saved_populations_load(population: Population, limit_bytes: Int) -> Bool {
+  claim succeeds == (population.ladder.fits(1 << 54) and population.bytes_used() <= limit_bytes)
+  claim if succeeds { result }
+
+  Population.load(population.save(), limit_bytes) == population
+}
+
+// Nothing loads but the very bytes that saving the result gives.
+fn loaded_populations_save_the_same(bytes: [u8], limit_bytes: Int) -> Bool {
+  claim succeeds and result
+
+  loaded = Population.load(bytes, limit_bytes) catch _ { return true }
+  saved = loaded.save()
+  proof envelope.contents_determine_bytes(saved, bytes)
+  saved == bytes
+}
+
+// One changed byte is always caught, wherever it is and whatever the limit.
+fn a_changed_byte_is_damage(population: Population, at: Size, byte: u8, limit_bytes: Int) -> Bool {
+  claim if succeeds { result }
+
+  var bytes = population.save()
+  if at >= bytes.size or bytes[at] == byte { return true }
+
+  proof envelope.change_is_caught(bytes, at, byte)
+  bytes[at] = byte
+  _ = Population.load(bytes, limit_bytes) catch reason { return reason is :damaged }
+  false
 }

@@ -1,4 +1,4 @@
-// Lemmas for the proofs in totals.stet.
+// Lemmas for the proofs in totals.stet and sketch.stet.
 
 part of totals
 
