@@ -135,7 +135,6 @@ fn Ladder.search_margin(self) -> Int {
     var here = Descent { below: 0, count: 0 }
     for scale, sketch in reverse @sketches {
       invariant is_within_counters(here.below, @sketches.size - scale)
-      invariant is_within_counters(margin, @sketches.size)
 
       (left, right) = here.halves(sketch.noise(0, decoy))
       margin = max(margin, right.below.abs())

@@ -5,7 +5,8 @@
 part of ladder
 
 import ../exact {
-  changed_scales_fit, counters_for, scales_are_compact, scales_keep_bulk_limit, summed_scales_fit,
+  changed_scales_fit, counters_for, counts_determine_scales, scales_are_compact,
+  scales_keep_bulk_limit, summed_scales_fit,
 }
 import ../sketch {
   Step, is_sound, larger_factors_weigh_more, sketch_holds_difference, sketch_holds_update,
@@ -125,6 +126,13 @@ pub proof fn sound_ladders_pass(ladder: Ladder, steps: [Step]) {
   } by {
     sound_rows_fit(sketch, steps, scale)
   }
+}
+
+pub proof fn differences_agree(a: Ladder, b: Ladder, later: Ladder, earlier: Ladder) {
+  require a.is_combination(later, :minus, earlier), b.is_combination(later, :minus, earlier)
+  claim identical(a, b)
+
+  counts_determine_scales(a.exact, b.exact)
 }
 
 pub proof fn sum_fits(one: Ladder, other: Ladder, sum: Ladder, limit: Int) {

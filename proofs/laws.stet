@@ -236,7 +236,9 @@ fn subtraction_leaves_later_updates(snapshot: Population, updates: [Update]) -> 
   }
 
   difference = later.minus(snapshot)
-  proof counts_determine_scales(difference.ladder.exact, fresh.ladder.exact)
+
+  // Both are the later counters less the snapshot's.
+  proof differences_agree(difference.ladder, fresh.ladder, later.ladder, snapshot.ladder)
   difference == fresh
 }
 

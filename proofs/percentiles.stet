@@ -4,8 +4,8 @@ part of percentiles
 
 import ../exact { counts_determine_scales }
 import ../ladder {
-  bulk_update_fits, difference_is_held, first_blocks_are_held, ladder_keeps_bulk_limit,
-  sound_ladders_pass, sum_fits, update_is_held,
+  bulk_update_fits, difference_is_held, differences_agree, first_blocks_are_held,
+  ladder_keeps_bulk_limit, sound_ladders_pass, sum_fits, update_is_held,
 }
 import ../sketch { Step, count_of, undone }
 
