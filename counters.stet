@@ -54,8 +54,8 @@ pub type Operation = plus | minus
 
 // Adds or subtracts each counter's partner. Returns none if a result would exceed the save limit.
 //
-// This and each `combine` above it are inline, so that the operation is chosen as the code is
-// built, and not for each counter.
+// Every layer's `combine` is inline, so that the operation is chosen as the code is built. Choosing
+// it for each counter is slower.
 pub inline fn combine(these: [Counter], operation: Operation, those: [Counter]) -> List<Counter>? {
   require these.size == those.size
   claim if result is some(combined) { is_combination(combined, these, operation, those) }

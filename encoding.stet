@@ -72,7 +72,8 @@ pub fn put_counters(edit out: List<u8>, counters: [Counter]) {
   if done < counters.size { put_varint(edit out, rest_are_zero) }
 }
 
-// Reads a list of this many counters. Returns none if it's malformed, or if a counter is too large.
+// Reads a list of this many counters. Returns none if it's malformed, or if a counter exceeds the
+// save limit.
 pub fn read_counters(edit input: Cursor, size: Size) -> List<Counter>? {
   claim if result is some(counters) {
     counters.size == size
@@ -126,7 +127,7 @@ fn code_of(counter: Counter) -> Int {
   if counter > 0 { 4 * counter - 1 } else { -4 * counter - 3 }
 }
 
-// A Size is at most 2^56, so no code that's read is for a counter that's too large.
+// A Size is at most 2^56, so no code that's read is for a counter that exceeds the save limit.
 fn counter_of(code: Size) -> Counter {
   require code % 2 == 1
   claim result != 0 and result.abs() <= save_limit and code_for(result) == code

@@ -171,7 +171,7 @@ pub fn ExactScales.save(self, edit out: List<u8>) {
   put_counters(edit out, @levels[0])
 }
 
-// Returns none if the input is malformed, or if a counter at any scale would be too large.
+// Returns none if the input is malformed, or if a counter at any scale exceeds the save limit.
 pub fn ExactScales.load(edit input: Cursor, blocks: Size) -> ExactScales? {
   require blocks >= 1
   claim if result is some(scales) {
@@ -216,7 +216,7 @@ pub fn ExactScales.load(edit input: Cursor, blocks: Size) -> ExactScales? {
   ExactScales { levels, negative_blocks }
 }
 
-// Returns none if a counter would be too large.
+// Returns none if a counter would exceed the save limit.
 fn level_above(finer: [Counter]) -> List<Counter>? {
   require finer.size > 1
   claim if result is some(level) { is_above(finer, level) and all_fit(level, save_limit) }

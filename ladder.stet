@@ -122,7 +122,7 @@ pub fn Ladder.save(self, edit out: List<u8>) {
   @exact.save(edit out)
 }
 
-// Returns none if the input is malformed, or if a counter would be too large.
+// Returns none if the input is malformed, or if a counter exceeds the save limit.
 pub fn Ladder.load(edit input: Cursor, span: u64, layout: Layout, seed: Int) -> Ladder? {
   require span >> layout.hashed_scales < 1 << 56
   require layout.hashed_scales == 0 or layout.columns * rows <= 1 << 56

@@ -518,6 +518,7 @@ fn Settings.checked_offset_of(self, value: Int) -> u64 fails OutOfRange {
   @offset_of(value)
 }
 
+// The claims' own test of the range, which is kept apart from the code's.
 spec fn Settings.covers(self, value: Int) -> Bool { @lowest <= value <= @highest }
 
 spec fn Population.is_updated(self, before: Population, value: Int, change: Int) -> Bool {

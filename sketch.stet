@@ -133,7 +133,7 @@ pub fn Sketch.save(self, edit out: List<u8>) {
   put_counters(edit out, @counters)
 }
 
-// Returns none if the input is malformed, or if a counter would be too large.
+// Returns none if the input is malformed, or if a counter exceeds the save limit.
 pub fn Sketch.load(edit input: Cursor, columns: Size, key: u64) -> Sketch? {
   require columns >= 1, columns * rows <= 1 << 56
   claim if result is some(sketch) {
