@@ -267,7 +267,8 @@ pub fn Population.remove_many(edit self, value: Int, count: Int) fails OutOfRang
 
 type Direction = Int where it == -1 or it == 1
 
-fn Population.update_many(edit self, value: Int, count: Int, direction: Direction)
+// It's inline so that the direction is a constant, which saves a multiplication.
+inline fn Population.update_many(edit self, value: Int, count: Int, direction: Direction)
     fails OutOfRange | CountError {
   spec in_range = (old @settings).covers(value)
   claim (fails OutOfRange) == not in_range
